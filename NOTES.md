@@ -1,0 +1,15 @@
+# Notes
+
+## Open questions about the spec
+- **Is a stride one step or two?** The spec says "one stride per step", so it's the distance from one footfall to the next. A walk cycle has two steps unless the scene says otherwise.
+- **May a step end between two frames?** We assume not, since the sheet couldn't then show one stride per step. A two-step walk that's locked at 25 frames is refused.
+- **Which values have to be whole?** We assume widths and frame counts. Speeds, strides and positions may be fractions of a pixel.
+- **How large may a number be?** The spec sets no limit. The arithmetic is exact, and a speed times a loop length times a frame number has to fit in 64 bits, so each number and each loop's length is at most 1,000,000.
+
+## Rules that must always hold
+1. Every layer and every drawing cycle is exactly back at its start when the loop ends.
+2. No frame is shown twice at the join.
+3. My character's feet don't slide: the ground moves exactly one stride per step.
+4. A farther layer never moves as fast as a nearer one.
+5. A value that I locked never changes, and no other bends further than I allowed.
+6. No workable loop is shorter than the first one I'm shown, and I'm told that there's none only if there's none.
