@@ -1,0 +1,83 @@
+// A value that the animator wants, and how far it may bend. It's written in one of four ways:
+// "120" is locked, and "120 ~ 5%", "120 ~ 6" and "120 ~ 114..126" all allow the same range.
+import ./numbers { Fraction, Natural, Whole, max_number }
+
+// Both ends are allowed. A locked value has the same number in all three fields.
+pub data Leeway { low: Fraction, wanted: Fraction, high: Fraction }
+  where not wanted.is_below(low)
+    and not high.is_below(wanted)
+    and not Fraction(max_number).is_below(high)
+
+pub data WholeLeeway { low: Whole, wanted: Whole, high: Whole } where low <= wanted <= high
+
+pub table Problem | message: Str {
+  not_a_number    | "has to be a number up to 1,000,000, such as 12, 2.5 or 10/3, with at most 6 decimals"
+  not_whole       | "has to be a whole number from 1 to 1,000,000"
+  bad_bend        | "needs a bend such as ~ 5%, ~ 2.25%, ~ 6 or ~ 114..126"
+  outside_range   | "has to be inside the range that follows its ~"
+  bends_to_zero   | "has to stay above 0 when it bends"
+  bends_too_high  | "can't bend past 1,000,000"
+}
+
+type Percent = Decimal(2)
+const hundred_percent = 10_000  // In a Percent's units.
+
+pub fn Leeway.locked(value: Fraction) -> Leeway {
+  Leeway { low: value, wanted: value, high: value }
+}
+
+pub fn read(text: Str) -> Leeway {
+  (value, bend) = text.cut('~')
+  wanted = numbers.read_fraction(value) else fail Problem.not_a_number
+  around(wanted, bend)
+}
+
+// The range holds the whole numbers that are inside the one that was written.
+pub fn read_whole(text: Str) -> WholeLeeway {
+  (value, bend) = text.cut('~')
+  wanted = numbers.read_whole(value) else fail Problem.not_whole
+  exact = around(Fraction(wanted), bend)
+  WholeLeeway {
+    low: exact.low.numerator.ceil_div(exact.low.denominator),
+    wanted,
+    high: exact.high.numerator / exact.high.denominator,
+  }
+}
+
+fn around(wanted: Fraction, bend: Str?) -> Leeway {
+  text = bend else return Leeway.locked(wanted)
+  (low, high) = read_ends(wanted, text.trim())
+  if wanted.is_below(low) or high.is_below(wanted) { fail Problem.outside_range }
+  if low.is_zero() { fail Problem.bends_to_zero }
+  if Fraction(max_number).is_below(high) { fail Problem.bends_too_high }
+  Leeway { low, wanted, high }
+}
+
+// The products fit because a number that was read, and its denominator, are at most a million.
+fn read_ends(wanted: Fraction, bend: Str) -> (Fraction, Fraction) {
+  if bend.cut_text("..") is (low, some(high)) { return (read_amount(low), read_amount(high)) }
+  if bend.strip_suffix("%") is some(digits) {
+    percent = Percent.read(digits.trim()) else fail Problem.bad_bend
+    if percent < 0 { fail Problem.bad_bend }
+    if percent >= 100 { fail Problem.bends_to_zero }
+    return either_side(
+      wanted.numerator * hundred_percent,
+      wanted.numerator * percent.units,
+      wanted.denominator * hundred_percent,
+    )
+  }
+
+  amount = read_amount(bend)
+  either_side(
+    wanted.numerator * amount.denominator,
+    amount.numerator * wanted.denominator,
+    wanted.denominator * amount.denominator,
+  )
+}
+
+fn read_amount(text: Str) -> Fraction { numbers.read_fraction(text) else fail Problem.bad_bend }
+
+fn either_side(middle: Int, reach: Int, denominator: Int) -> (Fraction, Fraction) {
+  low = Natural.of(middle - reach) else fail Problem.bends_to_zero
+  (Fraction(low, denominator), Fraction(middle + reach, denominator))
+}

@@ -1,0 +1,33 @@
+fn ends(text: Str) -> Text {
+  leeway = read(text)
+  "{leeway.low}, {leeway.wanted}, {leeway.high}"
+}
+
+test "a value is locked unless it says how far it bends" {
+  expect ends("2.5") == "2.5, 2.5, 2.5"
+  expect ends("0") == "0, 0, 0"
+  expect ends(each("120~5%", "120 ~ 6", "120 ~ 114 .. 126")) == "114, 120, 126"
+  expect ends("10/3 ~ 10%") == "3, 3 1/3, 3 2/3"
+  expect ends("120 ~ 100..120") == "100, 120, 120"
+}
+
+test "a whole value never bends further than was written" {
+  expect read_whole("24 ~ 10%") == WholeLeeway { low: 22, wanted: 24, high: 26 }
+  expect read_whole("24 ~ 0.9") == WholeLeeway { low: 24, wanted: 24, high: 24 }
+  expect read_whole("24.5") fails :not_whole
+}
+
+test "a bend that makes no sense is refused" {
+  expect read("fast ~ 5%") fails :not_a_number
+  expect read(
+    each("5 ~", "5 ~ -1", "5 ~ -1%", "5 ~ 1..", "5 ~ 1 ~ 1", "5 ~ 0.001%")
+  ) fails :bad_bend
+  expect read(each("5 ~ 6..7", "5 ~ 3..4", "5 ~ 6..4")) fails :outside_range
+  expect read(each("5 ~ 5", "5 ~ 6", "5 ~ 100%", "5 ~ 0..6", "0 ~ 1")) fails :bends_to_zero
+}
+
+test "the largest numbers don't overflow" {
+  expect read(each("1000000 ~ 999999.999999", "1000000 ~ 99.99%")) fails :bends_too_high
+  expect read("1000000 ~ 90000000000000000%") fails :bends_to_zero
+  expect ends("500000 ~ 499999.999999") == "0.000001, 500000, 999999.999999"
+}
