@@ -1,0 +1,72 @@
+// Fits one layer to a loop of a given length. A layer is back at its start when it has moved a
+// whole number of widths, so its speed has to be the fraction repeats * width / frames.
+import ./leeway { Leeway, WholeLeeway }
+import ./numbers { Natural, Whole }
+
+pub data Scroll { width: Whole, repeats: Natural }
+
+// How far the layer moves in the whole loop.
+pub fn Scroll.distance(self) -> Natural { @width * @repeats }
+
+// What a loop asks of one layer: to move by `rate`, `count` times over. For the ground that's a
+// stride and the loop's steps, and for any other layer it's a speed and the loop's frames.
+pub data Course { width: WholeLeeway, rate: Leeway, count: Whole, spares: Spared }
+
+// The value that's kept as close as it can be, at the other's expense.
+pub type Spared = width | rate
+
+pub fn Course.least_distance(self) -> Natural {
+  @rate.low.numerator.mul_div(@count, @rate.low.denominator, :ceiling)
+    else panic("a rate and a count are each at most a million")
+}
+
+pub fn Course.most_distance(self) -> Natural {
+  @rate.high.numerator.mul_div(@count, @rate.high.denominator, :floor)
+    else panic("a rate and a count are each at most a million")
+}
+
+// Returns the scroll that moves least, among those that move at least `least`.
+pub fn slowest(widths: WholeLeeway, least: Natural) -> Scroll {
+  var best = Scroll { width: widths.wanted, repeats: least.ceil_div(widths.wanted) }
+  for width in widths.low..widths.high + 1 {
+    candidate = Scroll { width, repeats: least.ceil_div(width) }
+    if candidate.distance() < best.distance() { best = candidate }
+  }
+
+  best
+}
+
+// Returns the scroll that's closest to what was wanted, among those that move at least as far as
+// `floor` and no further than `most`.
+pub fn Course.closest(self, floor: Scroll, most: Int) -> Scroll {
+  var best = floor
+  for width in @width.low..@width.high + 1 {
+    fewest_repeats = floor.distance().ceil_div(width)
+    most_repeats = most / width
+    if fewest_repeats > most_repeats { continue }
+    candidate = Scroll {
+      width,
+      repeats: @nearest_repeats(width).clamp(fewest_repeats, most_repeats),
+    }
+
+    if @rank(candidate) < @rank(best) { best = candidate }
+  }
+
+  best
+}
+
+fn Course.nearest_repeats(self, width: Whole) -> Int {
+  @rate.wanted.numerator.mul_div(@count, @rate.wanted.denominator * width, :half_down)
+    else panic("a rate and a count are each at most a million")
+}
+
+// Lower is better. A tie goes to the narrower artwork, and then to the slower speed.
+fn Course.rank(self, scroll: Scroll) -> (i128, i128, Int, Int) {
+  width_miss = i128(scroll.width - @width.wanted).abs()
+  wanted = @rate.wanted
+  rate_miss = (i128(scroll.distance()) * wanted.denominator - i128(wanted.numerator) * @count).abs()
+  match @spares {
+    :width => (width_miss, rate_miss, scroll.width, scroll.repeats)
+    :rate => (rate_miss, width_miss, scroll.width, scroll.repeats)
+  }
+}
