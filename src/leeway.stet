@@ -26,6 +26,10 @@ pub fn Leeway.locked(value: Fraction) -> Leeway {
   Leeway { low: value, wanted: value, high: value }
 }
 
+pub fn WholeLeeway.prefers(self, value: Whole, other: Whole) -> Bool {
+  (value - @wanted).abs() < (other - @wanted).abs()
+}
+
 pub fn read(text: Str) -> Leeway {
   (value, bend) = text.cut('~')
   wanted = numbers.read_fraction(value) else fail Problem.not_a_number

@@ -1,0 +1,22 @@
+// A solved loop.
+import ./numbers { Whole }
+import ./scene { Walk }
+import ./scroll { Scroll }
+
+// `scrolls` and `cycle_frames` follow the order of the scene's layers and cycles.
+pub data Plan {
+  frames: Whole,
+  walk_frames: Whole,
+  scrolls: List<Scroll>,
+  cycle_frames: List<Whole>,
+}
+
+pub fn Plan.steps(self, walk: Walk) -> Int { @frames / @walk_frames * walk.steps }
+
+// Whether this is just a shorter loop that's played several times.
+pub fn Plan.is_replay(self) -> Bool {
+  var plays = @frames / @walk_frames
+  for scroll in @scrolls { plays = plays.gcd(scroll.repeats) }
+  for length in @cycle_frames { plays = plays.gcd(@frames / length) }
+  plays > 1
+}
