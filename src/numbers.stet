@@ -28,6 +28,9 @@ pub fn Fraction.equals(self, other: Fraction) -> Bool {
   not @is_below(other) and not other.is_below(self)
 }
 
+// This rounds, so it's only for figures that are shown as a rough guide.
+pub fn Fraction.to_float(self) -> F64 { F64(@numerator) / F64(@denominator) }
+
 // The text is exact: a decimal if one of six places will do, and otherwise a form like "3 1/3".
 pub Fraction is Shown {
   fn text(self) -> Text {

@@ -1,6 +1,6 @@
 // A solved loop.
-import ./numbers { Whole }
-import ./scene { Walk }
+import ./numbers { Fraction, Whole }
+import ./scene { Scene, Walk }
 import ./scroll { Scroll }
 
 // `scrolls` and `cycle_frames` follow the order of the scene's layers and cycles.
@@ -12,6 +12,13 @@ pub data Plan {
 }
 
 pub fn Plan.steps(self, walk: Walk) -> Int { @frames / @walk_frames * walk.steps }
+
+// In pixels per frame.
+pub fn Plan.speed(self, layer: Size) -> Fraction { Fraction(@scrolls[layer].distance(), @frames) }
+
+pub fn Plan.stride(self, scene: Scene) -> Fraction {
+  Fraction(@scrolls[scene.ground()].distance(), @steps(scene.walk))
+}
 
 // Whether this is just a shorter loop that's played several times.
 pub fn Plan.is_replay(self) -> Bool {

@@ -16,3 +16,9 @@ pub type Pace = ground | speed(Leeway)
 
 // Drawings that repeat beside the walk, such as a bird's wingbeat.
 pub data Cycle { name: Text, frames: WholeLeeway }
+
+// The ground's position among the layers.
+pub fn Scene.ground(self) -> Size {
+  @layers.find_where(layer => layer.pace is :ground)
+    else panic("a scene that was read has a ground")
+}
