@@ -6,6 +6,7 @@ import ./numbers { Whole, max_number }
 import ./report
 import ./scene { Scene }
 import ./scene_file
+import ./sheet
 import ./solver
 
 // Finds speeds and widths that bring every layer of a scene back to its start on the same frame.
@@ -23,6 +24,7 @@ data Options {
   loops: Whole = 3,                // how many loops to list
   pick: Whole = 1,                 // which loop to describe in full
   max_frames: Whole = max_number,  // the longest loop to try
+  no_sheet: Bool,                  // leave out the position sheet
 }
 
 Options is cli.Cli { scene as "SCENE" }
@@ -54,6 +56,10 @@ fn run(options: Options) {
 
   io.with_stdout(print => {
     print("{report.overview(scene, plans)}\n{report.details(scene, picked, options.pick)}")
+    if not options.no_sheet {
+      print("\n")
+      sheet.write_table(scene, picked, print)
+    }
   }) catch e {
     fail Failure.lost_output("the output is incomplete: {e.text()}")
   }

@@ -37,9 +37,24 @@ test "the whole report for a small scene" with scenarios {
     Retime bird from 4 to 3 frames (-25%).
 
     """
+  positions = """
+
+    Position sheet: each cycle's frame, and how many pixels each layer has scrolled
+
+    frame  step  walk  bird    path  hills
+        1     1     1     1   0.000  0.000
+        2     1     2     2   3.333  1.167
+        3     1     3     3   6.667  2.333
+        4     2     4     1  10.000  3.500
+        5     2     5     2  13.333  4.667
+        6     2     6     3  16.667  5.833
+
+    Export frames 1 to 6. Frame 7 would be frame 1 again.
+
+    """
   with_tool(() => {
-    expect run_command("tiny --loops 2") == CommandResult { stdout: expected }
-    expect run_command("- --loops 2", input: tiny) == CommandResult { stdout: expected }
+    expect run_command("tiny --loops 2") == CommandResult { stdout: expected + positions }
+    expect run_command("- --loops 2 --no-sheet", input: tiny) == CommandResult { stdout: expected }
   })
 }
 

@@ -1,0 +1,51 @@
+import ./scene_file
+import ./solver
+
+const example: Str = embed "../examples/country-walk.scene"
+
+// Reads the cells as an animator would. An offset comes out in thousandths of a pixel.
+fn printed_rows(scene: Scene, plan: Plan) -> List<List<Int>> {
+  var rows = List<List<Int>>()
+  each_row(scene, plan, cells => {
+    rows.push(cells.map(cell => cell.replace(".", "").to_int() else panic("a cell is a number")))
+  })
+
+  rows
+}
+
+test "every frame leads evenly to the next, across the join too" {
+  scene = scene_file.parse(example)
+  plan = solver.shortest_loops(scene, 1_000, 3)[each(0..3)]
+  rows = printed_rows(scene, plan)
+  expect rows.size == plan.frames
+  for frame, now in rows {
+    next = rows[(frame + 1) % rows.size]
+    expect next[2] == now[2] % 24 + 1
+    expect next[3] == now[3] % plan.cycle_frames[0] + 1
+    for i, scroll in plan.scrolls {
+      moved = (next[4 + i] - now[4 + i]).floor_mod(scroll.width * 1_000)
+      expect (moved * plan.frames - scroll.width * scroll.repeats * 1_000).abs() < plan.frames
+    }
+  }
+}
+
+test "the printed ground moves one stride per step, though each frame is rounded" {
+  scene = scene_file.parse("walk: frames 14, stride 100\nground: width 330")
+  rows = printed_rows(scene, solver.shortest_loops(scene, 1_000, 1)[0])
+  for frame, now in rows {
+    expect (rows[(frame + 7) % rows.size][3] - now[3]).floor_mod(330_000) == 100_000
+    expect now[1] == frame / 7 + 1
+  }
+}
+
+test "an offset is rounded to the nearest thousandth, and stays below the width" {
+  expect offset_text(Fraction(2, 3), 5) == "0.667"
+  expect offset_text(Fraction(49_999, 10_000), 5) == "0.000"
+}
+
+test "columns line up under wide letters" {
+  scene = scene_file.parse("walk: frames 2, stride 500\nground 田舎の道: width 1000")
+  var output = List<u8>()
+  write_table(scene, solver.shortest_loops(scene, 2, 1)[0], bytes => output.extend(bytes))
+  expect output.contains("frame  step  walk  田舎の道\n    1     1     1     0.000\n")
+}
