@@ -25,7 +25,8 @@ data Options {
   pick: Whole = 1,                 // which loop to describe in full
   max_frames: Whole = max_number,  // the longest loop to try
   no_sheet: Bool,                  // leave out the position sheet
-}
+  csv: Bool,                       // print only the position sheet, as CSV
+} where not (csv and no_sheet), "--csv with --no-sheet would print nothing"
 
 Options is cli.Cli { scene as "SCENE" }
 
@@ -55,6 +56,7 @@ fn run(options: Options) {
   )
 
   io.with_stdout(print => {
+    if options.csv { return sheet.write_csv(scene, picked, print) }
     print("{report.overview(scene, plans)}\n{report.details(scene, picked, options.pick)}")
     if not options.no_sheet {
       print("\n")

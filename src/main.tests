@@ -58,6 +58,17 @@ test "the whole report for a small scene" with scenarios {
   })
 }
 
+test "the sheet alone, as CSV" with scenarios {
+  scene = "walk: frames 2, stride 1.5\nground =grass, wet: width 3"
+  header = `"frame","step","walk","'=grass, wet"`
+  with_tool(() => {
+    expect run_command("- --csv --loops 1", input: scene)
+      == CommandResult { stdout: "{header}\n1,1,1,0.000\n2,2,2,1.500\n" }
+    expect run_command("tiny --csv --pick 2").stdout.lines().size == 1 + 12
+    expect run_command("tiny --csv --no-sheet").exit_code == 2
+  })
+}
+
 test "another loop can be picked" with scenarios {
   with_tool(() => {
     expect run_command("tiny --loops 1 --pick 2").stdout.contains("Loop 2: 12 frames")

@@ -1,4 +1,5 @@
 // The frame-by-frame position sheet. Code counts frames from 0, and the sheet shows them from 1.
+import csv
 import unicode
 import ./numbers { Fraction, Natural, Whole }
 import ./plan { Plan }
@@ -33,6 +34,11 @@ pub fn write_table<E>(scene: Scene, plan: Plan, print: fn([u8]) fails E) {
   print(aligned(names, widths))
   each_row(scene, plan, cells => print(aligned(cells, widths)))
   print("\nExport frames 1 to {plan.frames}. Frame {plan.frames + 1} would be frame 1 again.\n")
+}
+
+pub fn write_csv<E>(scene: Scene, plan: Plan, print: fn([u8]) fails E) {
+  print(csv_line(column_names(scene)))
+  each_row(scene, plan, cells => print(csv_line(cells)))
 }
 
 fn each_row<E>(scene: Scene, plan: Plan, visit: fn([Text]) fails E) {
@@ -72,4 +78,10 @@ fn widest_cells(plan: Plan) -> List<Int> {
 
 fn aligned(cells: [Text], widths: [Int]) -> Text {
   List.filled_by(cells.size, i => unicode.pad_start(cells[i], widths[i])).join("  ") + "\n"
+}
+
+fn csv_line(cells: [Text]) -> Text {
+  var writer = csv.Writer.for_people(',', line_ending: :lf)
+  writer.write_row(cells)
+  writer.take_text()
 }
