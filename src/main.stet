@@ -3,6 +3,7 @@ import cli
 import io
 import system
 import ./numbers { Whole, max_number }
+import ./obstacle
 import ./report
 import ./scene { Scene }
 import ./scene_file
@@ -50,7 +51,10 @@ fn run(options: Options) {
   scene = read_scene(options.scene)
   plans = solver.shortest_loops(scene, options.max_frames, max(options.loops, options.pick))
   limit = options.max_frames.with_noun("frame")
-  if plans.is_empty() { fail Failure.no_loop("no loop fits in {limit}") }
+  if plans.is_empty() {
+    fail Failure.no_loop("no loop fits in {limit}: {obstacle.explain(scene, options.max_frames)}")
+  }
+
   picked = plans.get(options.pick - 1) else fail Failure.no_loop(
     "there's no loop {options.pick}: the search found {plans.size.with_noun("loop")} within {limit}"
   )

@@ -95,7 +95,8 @@ test "changes to the walk are listed, and so is having none" with scenarios {
 
 test "a scene with no loop exits with 1" with scenarios {
   with_tool(() => {
-    expect run_command("tiny --max-frames 5") == refusal(1, "no loop fits in 5 frames")
+    expect run_command("tiny --max-frames 5")
+      == refusal(1, "no loop fits in 5 frames: the walk alone is longer")
   })
 }
 

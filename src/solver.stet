@@ -59,7 +59,7 @@ fn closest_divisor(lengths: WholeLeeway, frames: Whole) -> Whole? {
 
 // A new speed costs the animator nothing, a new width means resizing artwork, and a new stride
 // means redrawing the walk. So each layer spares whichever of its two values costs more.
-fn course_of(layer: Layer, walk: Walk, frames: Whole, steps: Whole) -> Course {
+pub fn course_of(layer: Layer, walk: Walk, frames: Whole, steps: Whole) -> Course {
   match layer.pace {
     :ground => Course { width: layer.width, rate: walk.stride, count: steps, spares: :rate }
     :speed(speed) => Course { width: layer.width, rate: speed, count: frames, spares: :width }
