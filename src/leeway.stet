@@ -1,6 +1,6 @@
 // A value that the animator wants, and how far it may bend. It's written in one of four ways:
 // "120" is locked, and "120 ~ 5%", "120 ~ 6" and "120 ~ 114..126" all allow the same range.
-import ./numbers { Fraction, Natural, Whole, max_number }
+import ./numbers { Fraction, Natural, Positive, Whole, max_number }
 
 // Both ends are allowed. A locked value has the same number in all three fields.
 pub data Leeway { low: Fraction, wanted: Fraction, high: Fraction }
@@ -26,8 +26,19 @@ pub fn Leeway.locked(value: Fraction) -> Leeway {
   Leeway { low: value, wanted: value, high: value }
 }
 
-pub fn WholeLeeway.prefers(self, value: Whole, other: Whole) -> Bool {
-  (value - @wanted).abs() < (other - @wanted).abs()
+// The allowed values that divide `total`, closest first. A tie goes to the smaller one.
+pub fn WholeLeeway.divisors_of(self, total: Whole) -> List<Whole> {
+  var divisors = List<Whole>(), value: Positive = @low
+  while value <= min(@high, total) {
+    if total % value == 0 {
+      divisors.push(value)
+      value += 1
+    } else {
+      value = total.ceil_div(total / value)  // Nothing in between has a whole quotient.
+    }
+  }
+
+  divisors.sorted_by(divisor => (divisor - @wanted).abs())
 }
 
 pub fn read(text: Str) -> Leeway {

@@ -31,3 +31,8 @@ test "the largest numbers don't overflow" {
   expect read("1000000 ~ 90000000000000000%") fails :bends_to_zero
   expect ends("500000 ~ 499999.999999") == "0.000001, 500000, 999999.999999"
 }
+
+test "divisors come closest first" {
+  expect read_whole("10 ~ 9").divisors_of(24) == [8, 12, 6, 4, 3, 2, 1]
+  expect read_whole("10 ~ 1").divisors_of(24) == []
+}

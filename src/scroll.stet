@@ -27,10 +27,15 @@ pub fn Course.most_distance(self) -> Natural {
 
 // Returns the scroll that moves least, among those that move at least `least`.
 pub fn slowest(widths: WholeLeeway, least: Natural) -> Scroll {
-  var best = Scroll { width: widths.wanted, repeats: least.ceil_div(widths.wanted) }
-  for width in widths.low..widths.high + 1 {
-    candidate = Scroll { width, repeats: least.ceil_div(width) }
-    if candidate.distance() < best.distance() { best = candidate }
+  var best = Scroll { width: widths.low, repeats: least.ceil_div(widths.low) }
+  var repeats = best.repeats
+
+  // Wider artwork only helps if it takes fewer repeats, so this skips to the next width that does.
+  while repeats > 1 and best.distance() > least {
+    width = least.ceil_div(repeats - 1)
+    if width > widths.high { break }
+    repeats = least.ceil_div(width)
+    if width * repeats < best.distance() { best = Scroll { width, repeats } }
   }
 
   best
@@ -39,20 +44,24 @@ pub fn slowest(widths: WholeLeeway, least: Natural) -> Scroll {
 // Returns the scroll that's closest to what was wanted, among those that move at least as far as
 // `floor` and no further than `most`.
 pub fn Course.closest(self, floor: Scroll, most: Int) -> Scroll {
+  if @closest_with_width(@width.wanted, floor.distance(), most) is some(unresized) {
+    if @spares is :width or @rate_miss(unresized) == 0 { return unresized }
+  }
+
   var best = floor
   for width in @width.low..@width.high + 1 {
-    fewest_repeats = floor.distance().ceil_div(width)
-    most_repeats = most / width
-    if fewest_repeats > most_repeats { continue }
-    candidate = Scroll {
-      width,
-      repeats: @nearest_repeats(width).clamp(fewest_repeats, most_repeats),
-    }
-
+    candidate = @closest_with_width(width, floor.distance(), most) else continue
     if @rank(candidate) < @rank(best) { best = candidate }
   }
 
   best
+}
+
+fn Course.closest_with_width(self, width: Whole, least: Natural, most: Int) -> Scroll? {
+  fewest_repeats = least.ceil_div(width)
+  most_repeats = most.floor_div(width)
+  if fewest_repeats > most_repeats { return none }
+  Scroll { width, repeats: @nearest_repeats(width).clamp(fewest_repeats, most_repeats) }
 }
 
 fn Course.nearest_repeats(self, width: Whole) -> Int {
@@ -63,10 +72,15 @@ fn Course.nearest_repeats(self, width: Whole) -> Int {
 // Lower is better. A tie goes to the narrower artwork, and then to the slower speed.
 fn Course.rank(self, scroll: Scroll) -> (i128, i128, Int, Int) {
   width_miss = i128(scroll.width - @width.wanted).abs()
-  wanted = @rate.wanted
-  rate_miss = (i128(scroll.distance()) * wanted.denominator - i128(wanted.numerator) * @count).abs()
+  rate_miss = @rate_miss(scroll)
   match @spares {
     :width => (width_miss, rate_miss, scroll.width, scroll.repeats)
     :rate => (rate_miss, width_miss, scroll.width, scroll.repeats)
   }
+}
+
+// How far the rate is from what was wanted, on a scale that's the same for the whole course.
+fn Course.rate_miss(self, scroll: Scroll) -> i128 {
+  wanted = @rate.wanted
+  (i128(scroll.distance()) * wanted.denominator - i128(wanted.numerator) * @count).abs()
 }

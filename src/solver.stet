@@ -1,5 +1,4 @@
 // Tries each loop length in turn, shortest first.
-import ./leeway { WholeLeeway }
 import ./numbers { Whole }
 import ./plan { Plan }
 import ./scene { Cycle, Layer, Scene, Walk }
@@ -19,42 +18,22 @@ pub fn shortest_loops(scene: Scene, max_frames: Whole, count: Whole) -> List<Pla
 
 // Returns a loop of exactly this length, with the walk's timing as close as it can be.
 fn plan_for(scene: Scene, frames: Whole) -> Plan? {
-  timing = scene.walk.frames
-  var best: Plan? = none
-  for walk_frames in timing.low..timing.high + 1 {
-    if frames % walk_frames != 0 or walk_frames % scene.walk.steps != 0 { continue }
-    if best is some(kept) and not timing.prefers(walk_frames, kept.walk_frames) { continue }
-    if plan_with_walk(scene, frames, walk_frames) is some(found) { best = found }
+  for walk_frames in scene.walk.frames.divisors_of(frames) {
+    if walk_frames % scene.walk.steps != 0 { continue }
+    steps = frames / walk_frames * scene.walk.steps
+    courses = scene.layers.map(layer => course_of(layer, scene.walk, frames, steps))
+    slowest = slowest_scrolls(courses) else continue
+    cycle_frames = try fit_cycles(scene.cycles, frames)
+    return Plan { frames, walk_frames, scrolls: closest_scrolls(courses, slowest), cycle_frames }
   }
 
-  best
-}
-
-fn plan_with_walk(scene: Scene, frames: Whole, walk_frames: Whole) -> Plan? {
-  require frames % walk_frames == 0, walk_frames % scene.walk.steps == 0
-
-  cycle_frames = try fit_cycles(scene.cycles, frames)
-  steps = frames / walk_frames * scene.walk.steps
-  courses = scene.layers.map(layer => course_of(layer, scene.walk, frames, steps))
-  scrolls = closest_scrolls(courses, try slowest_scrolls(courses))
-  Plan { frames, walk_frames, scrolls, cycle_frames }
+  none
 }
 
 fn fit_cycles(cycles: [Cycle], frames: Whole) -> List<Whole>? {
   var lengths = List<Whole>()
-  for cycle in cycles { lengths.push(try closest_divisor(cycle.frames, frames)) }
+  for cycle in cycles { lengths.push(try cycle.frames.divisors_of(frames).first()) }
   lengths
-}
-
-fn closest_divisor(lengths: WholeLeeway, frames: Whole) -> Whole? {
-  var best: Whole? = none
-  for length in lengths.low..lengths.high + 1 {
-    if frames % length != 0 { continue }
-    if best is some(kept) and not lengths.prefers(length, kept) { continue }
-    best = length
-  }
-
-  best
 }
 
 // A new speed costs the animator nothing, a new width means resizing artwork, and a new stride
