@@ -22,14 +22,33 @@ pub table Problem | message: Str {
 type Percent = Decimal(2)
 const hundred_percent = 10_000  // In a Percent's units.
 
+// Whether the fraction `total / count` is in the range.
+pub spec fn Leeway.allows(self, total: Int, count: Int) -> Bool {
+  @low.numerator * count <= total * @low.denominator
+    and total * @high.denominator <= @high.numerator * count
+}
+
+pub spec fn WholeLeeway.allows(self, value: Int) -> Bool { @low <= value <= @high }
+
 pub fn Leeway.locked(value: Fraction) -> Leeway {
   Leeway { low: value, wanted: value, high: value }
 }
 
 // The allowed values that divide `total`, closest first. A tie goes to the smaller one.
 pub fn WholeLeeway.divisors_of(self, total: Whole) -> List<Whole> {
+  claim every divisor in result { @allows(divisor) and total % divisor == 0 }
+  claim every n in @low..=@high {
+    if total % n == 0 { result.has(n) }
+  }
+
   var divisors = List<Whole>(), value: Positive = @low
   while value <= min(@high, total) {
+    invariant value >= @low
+    invariant every divisor in divisors { @allows(divisor) and total % divisor == 0 }
+    invariant every n in @low..=@high {
+      if n < value and total % n == 0 { divisors.has(n) }
+    }
+
     if total % value == 0 {
       divisors.push(value)
       value += 1

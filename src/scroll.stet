@@ -8,6 +8,9 @@ pub data Scroll { width: Whole, repeats: Natural }
 // How far the layer moves in the whole loop.
 pub fn Scroll.distance(self) -> Natural { @width * @repeats }
 
+// The same for claims, where it can't overflow.
+pub spec fn Scroll.travel(self) -> Int { @width * @repeats }
+
 // What a loop asks of one layer: to move by `rate`, `count` times over. For the ground that's a
 // stride and the loop's steps, and for any other layer it's a speed and the loop's frames.
 pub data Course { width: WholeLeeway, rate: Leeway, count: Whole, spares: Spared }
@@ -15,23 +18,53 @@ pub data Course { width: WholeLeeway, rate: Leeway, count: Whole, spares: Spared
 // The value that's kept as close as it can be, at the other's expense.
 pub type Spared = width | rate
 
+pub spec fn Course.allows(self, scroll: Scroll) -> Bool {
+  @width.allows(scroll.width) and @rate.allows(scroll.travel(), @count)
+}
+
 pub fn Course.least_distance(self) -> Natural {
+  claim (result - 1) * @rate.low.denominator
+    < @rate.low.numerator * @count
+    <= result * @rate.low.denominator
+
   @rate.low.numerator.mul_div(@count, @rate.low.denominator, :ceiling)
     else panic("a rate and a count are each at most a million")
 }
 
 pub fn Course.most_distance(self) -> Natural {
+  claim result * @rate.high.denominator
+    <= @rate.high.numerator * @count
+    < (result + 1) * @rate.high.denominator
+
   @rate.high.numerator.mul_div(@count, @rate.high.denominator, :floor)
     else panic("a rate and a count are each at most a million")
 }
 
+pub proof fn distances_between_are_allowed(course: Course, scroll: Scroll) {
+  claim course.rate.allows(scroll.travel(), course.count)
+    == (course.least_distance() <= scroll.travel() <= course.most_distance())
+}
+
 // Returns the scroll that moves least, among those that move at least `least`.
 pub fn slowest(widths: WholeLeeway, least: Natural) -> Scroll {
+  claim widths.allows(result.width) and result.travel() >= least
+  claim every other: Scroll {
+    if widths.allows(other.width) and other.travel() >= least { result.travel() <= other.travel() }
+  }
+
   var best = Scroll { width: widths.low, repeats: least.ceil_div(widths.low) }
   var repeats = best.repeats
 
   // Wider artwork only helps if it takes fewer repeats, so this skips to the next width that does.
   while repeats > 1 and best.distance() > least {
+    invariant widths.allows(best.width) and best.travel() >= least
+    invariant (repeats - 1) * widths.low < least
+    invariant every other: Scroll {
+      if widths.allows(other.width) and other.travel() >= least and other.repeats >= repeats {
+        best.travel() <= other.travel()
+      }
+    }
+
     width = least.ceil_div(repeats - 1)
     if width > widths.high { break }
     repeats = least.ceil_div(width)
@@ -44,6 +77,9 @@ pub fn slowest(widths: WholeLeeway, least: Natural) -> Scroll {
 // Returns the scroll that's closest to what was wanted, among those that move at least as far as
 // `floor` and no further than `most`.
 pub fn Course.closest(self, floor: Scroll, most: Int) -> Scroll {
+  claim if @width.allows(floor.width) { @width.allows(result.width) }
+  claim floor.travel() <= result.travel() <= max(floor.travel(), most)
+
   if @closest_with_width(@width.wanted, floor.distance(), most) is some(unresized) {
     if @spares is :width or @rate_miss(unresized) == 0 { return unresized }
   }

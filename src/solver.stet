@@ -1,13 +1,30 @@
 // Tries each loop length in turn, shortest first.
 import ./numbers { Whole }
 import ./plan { Plan }
+import ./rules { cycles_fit, farther_is_slower, is_workable, layer_fits, layers_fit }
 import ./scene { Cycle, Layer, Scene, Walk }
 import ./scroll { Course, Scroll }
 
 // Returns up to `count` loops, each of a different length.
 pub fn shortest_loops(scene: Scene, max_frames: Whole, count: Whole) -> List<Plan> {
+  claim every found in result { is_workable(scene, found) and found.frames <= max_frames }
+
+  // If there's any workable loop, one is found, and the first is as short as any.
+  claim every other: Plan {
+    if is_workable(scene, other) and other.frames <= max_frames {
+      result.size > 0 and result[0].frames <= other.frames
+    }
+  }
+
   var plans = List<Plan>()
   for frames in 1..max_frames + 1 {
+    invariant every found in plans { is_workable(scene, found) and found.frames < frames }
+    invariant every other: Plan {
+      if is_workable(scene, other) and other.frames < frames {
+        plans.size > 0 and plans[0].frames <= other.frames
+      }
+    }
+
     found = plan_for(scene, frames) else continue
     if plans.is_empty() or not found.is_replay() { plans.push(found) }
     if plans.size == count { break }
@@ -18,10 +35,30 @@ pub fn shortest_loops(scene: Scene, max_frames: Whole, count: Whole) -> List<Pla
 
 // Returns a loop of exactly this length, with the walk's timing as close as it can be.
 fn plan_for(scene: Scene, frames: Whole) -> Plan? {
-  for walk_frames in scene.walk.frames.divisors_of(frames) {
+  claim if result is some(found) { is_workable(scene, found) and found.frames == frames }
+  claim if result is none {
+    every other: Plan {
+      if other.frames == frames { not is_workable(scene, other) }
+    }
+  }
+
+  timings = scene.walk.frames.divisors_of(frames)
+  for at, walk_frames in timings {
+    invariant every other: Plan {
+      if other.frames == frames and is_workable(scene, other) {
+        timings[at..].has(other.walk_frames)
+      }
+    }
+
     if walk_frames % scene.walk.steps != 0 { continue }
     steps = frames / walk_frames * scene.walk.steps
     courses = scene.layers.map(layer => course_of(layer, scene.walk, frames, steps))
+    prove every other: Plan {
+      if other.frames == frames and other.walk_frames == walk_frames and is_workable(scene, other) {
+        follows(courses, other.scrolls)
+      }
+    }
+
     slowest = slowest_scrolls(courses) else continue
     cycle_frames = try fit_cycles(scene.cycles, frames)
     return Plan { frames, walk_frames, scrolls: closest_scrolls(courses, slowest), cycle_frames }
@@ -31,28 +68,67 @@ fn plan_for(scene: Scene, frames: Whole) -> Plan? {
 }
 
 fn fit_cycles(cycles: [Cycle], frames: Whole) -> List<Whole>? {
+  claim if result is some(found) { cycles_fit(cycles, found, frames) }
+  claim if result is none {
+    every other: List<Whole> { not cycles_fit(cycles, other, frames) }
+  }
+
   var lengths = List<Whole>()
-  for cycle in cycles { lengths.push(try cycle.frames.divisors_of(frames).first()) }
+  for i, cycle in cycles {
+    choices = cycle.frames.divisors_of(frames)
+    prove every other: List<Whole> {
+      if cycles_fit(cycles, other, frames) { choices.has(other[i]) }
+    }
+
+    lengths.push(try choices.first())
+  }
+
   lengths
 }
 
 // A new speed costs the animator nothing, a new width means resizing artwork, and a new stride
 // means redrawing the walk. So each layer spares whichever of its two values costs more.
 pub fn course_of(layer: Layer, walk: Walk, frames: Whole, steps: Whole) -> Course {
+  claim every other: Scroll {
+    result.allows(other) == layer_fits(layer, walk, other, frames, steps)
+  }
+
   match layer.pace {
     :ground => Course { width: layer.width, rate: walk.stride, count: steps, spares: :rate }
     :speed(speed) => Course { width: layer.width, rate: speed, count: frames, spares: :width }
   }
 }
 
+spec fn follows(courses: [Course], scrolls: [Scroll]) -> Bool {
+  scrolls.size == courses.size
+    and farther_is_slower(scrolls)
+    and every i in 0..courses.size { courses[i].allows(scrolls[i]) }
+}
+
 // Works from the horizon forward, and moves each layer as little as it can while it outruns the
 // one behind. That leaves the most room for the nearer layers, so if this fails, nothing fits.
 fn slowest_scrolls(courses: [Course]) -> List<Scroll>? {
+  claim if result is some(found) { follows(courses, found) }
+  claim if result is none {
+    every other: List<Scroll> { not follows(courses, other) }
+  }
+
   var scrolls = List.filled(courses.size, Scroll { width: 1, repeats: 0 })
   for i in reverse 0..courses.size {
+    invariant scrolls.size == courses.size
+    invariant every j in i..courses.size { courses[j].allows(scrolls[j]) }
+    invariant every near in i..courses.size {
+      every far in near + 1..courses.size { scrolls[far].travel() < scrolls[near].travel() }
+    }
+
+    invariant every other: List<Scroll> {
+      if i < courses.size and follows(courses, other) { scrolls[i].travel() <= other[i].travel() }
+    }
+
     to_outrun = if i + 1 < courses.size { scrolls[i + 1].distance() + 1 } else { 0 }
     slowest = scroll.slowest(courses[i].width, max(courses[i].least_distance(), to_outrun))
     if slowest.distance() > courses[i].most_distance() { return none }
+    proof scroll.distances_between_are_allowed(courses[i], slowest)
     scrolls[i] = slowest
   }
 
@@ -61,7 +137,12 @@ fn slowest_scrolls(courses: [Course]) -> List<Scroll>? {
 
 // Speeds each layer up toward what was wanted. The nearest chooses first, since it shows most.
 fn closest_scrolls(courses: [Course], take scrolls: List<Scroll>) -> List<Scroll> {
+  proved require follows(courses, scrolls)
+  claim follows(courses, result)
+
   for i, course in courses {
+    invariant follows(courses, scrolls)
+
     var most = course.most_distance()
     if i > 0 { most = min(most, scrolls[i - 1].distance() - 1) }
     scrolls[i] = course.closest(scrolls[i], most)

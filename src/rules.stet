@@ -1,0 +1,50 @@
+// What makes a loop workable, in exact arithmetic. The solver is proved against these definitions.
+import ./numbers { Whole }
+import ./plan { Plan }
+import ./scene { Cycle, Layer, Scene, Walk }
+import ./scroll { Scroll }
+
+pub spec fn is_workable(scene: Scene, plan: Plan) -> Bool {
+  walk_fits(scene.walk, plan.walk_frames, plan.frames)
+    and cycles_fit(scene.cycles, plan.cycle_frames, plan.frames)
+    and layers_fit(
+      scene,
+      plan.scrolls,
+      plan.frames,
+      plan.frames / plan.walk_frames * scene.walk.steps,
+    )
+    and farther_is_slower(plan.scrolls)
+}
+
+// The walk has an allowed length, plays a whole number of times, and lands each step on a frame.
+pub spec fn walk_fits(walk: Walk, length: Int, frames: Int) -> Bool {
+  walk.frames.allows(length) and frames % length == 0 and length % walk.steps == 0
+}
+
+pub spec fn cycles_fit(cycles: [Cycle], lengths: [Whole], frames: Int) -> Bool {
+  lengths.size == cycles.size and every i in 0..cycles.size {
+    cycles[i].frames.allows(lengths[i]) and frames % lengths[i] == 0
+  }
+}
+
+pub spec fn layers_fit(scene: Scene, scrolls: [Scroll], frames: Int, steps: Int) -> Bool {
+  scrolls.size == scene.layers.size and every i in 0..scrolls.size {
+    layer_fits(scene.layers[i], scene.walk, scrolls[i], frames, steps)
+  }
+}
+
+// The ground moves an allowed stride for each step, and any other layer an allowed speed for each
+// frame.
+pub spec fn layer_fits(layer: Layer, walk: Walk, scroll: Scroll, frames: Int, steps: Int) -> Bool {
+  layer.width.allows(scroll.width) and match layer.pace {
+    :ground => walk.stride.allows(scroll.travel(), steps)
+    :speed(speed) => speed.allows(scroll.travel(), frames)
+  }
+}
+
+// All layers travel for the same number of frames, so the one that travels less is slower.
+pub spec fn farther_is_slower(scrolls: [Scroll]) -> Bool {
+  every near in 0..scrolls.size {
+    every far in near + 1..scrolls.size { scrolls[far].travel() < scrolls[near].travel() }
+  }
+}
