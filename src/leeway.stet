@@ -30,6 +30,10 @@ pub spec fn Leeway.allows(self, total: Int, count: Int) -> Bool {
 
 pub spec fn WholeLeeway.allows(self, value: Int) -> Bool { @low <= value <= @high }
 
+pub spec fn Leeway.is_locked(self) -> Bool { @low == @wanted and @high == @wanted }
+
+pub spec fn WholeLeeway.is_locked(self) -> Bool { @low == @high }
+
 pub fn Leeway.locked(value: Fraction) -> Leeway {
   Leeway { low: value, wanted: value, high: value }
 }
@@ -61,6 +65,8 @@ pub fn WholeLeeway.divisors_of(self, total: Whole) -> List<Whole> {
 }
 
 pub fn read(text: Str) -> Leeway {
+  claim if succeeds and not text.has('~') { result.is_locked() }
+
   (value, bend) = text.cut('~')
   wanted = numbers.read_fraction(value) else fail Problem.not_a_number
   around(wanted, bend)
@@ -68,6 +74,8 @@ pub fn read(text: Str) -> Leeway {
 
 // The range holds the whole numbers that are inside the one that was written.
 pub fn read_whole(text: Str) -> WholeLeeway {
+  claim if succeeds and not text.has('~') { result.is_locked() }
+
   (value, bend) = text.cut('~')
   wanted = numbers.read_whole(value) else fail Problem.not_whole
   exact = around(Fraction(wanted), bend)

@@ -23,6 +23,10 @@ pub fn pose_at(plan: Plan, frame: Natural) -> Pose {
 // How far the layer has scrolled, wrapped at its width. It's worked out from the frame number and
 // not from the frame before, so nothing accumulates.
 fn offset_at(scroll: Scroll, frames: Whole, frame: Natural) -> Fraction {
+  // This is steady motion at a speed of travel / frames, counted in parts of a pixel.
+  claim result.denominator == frames
+  claim result.numerator == frame * scroll.travel() % (scroll.width * frames)
+
   Fraction(frame * scroll.repeats % frames * scroll.width, frames)
 }
 
@@ -42,6 +46,10 @@ pub fn write_csv<E>(scene: Scene, plan: Plan, print: fn([u8]) fails E) {
 }
 
 fn each_row<E>(scene: Scene, plan: Plan, visit: fn([Text]) fails E) {
+  // Each frame of the loop gets one row, in order, and the frame after the loop gets none.
+  claim before row(_, _, frame) { frame == row.calls.size and frame < plan.frames }
+  claim if succeeds { row.calls.size == plan.frames }
+
   for frame in 0..plan.frames { visit(row(scene, plan, frame)) }
 }
 
