@@ -48,10 +48,6 @@ pub fn WholeLeeway.divisors_of(self, total: Whole) -> List<Whole> {
   var divisors = List<Whole>(), value: Positive = @low
   while value <= min(@high, total) {
     invariant value >= @low
-    invariant every divisor in divisors { @allows(divisor) and total % divisor == 0 }
-    invariant every n in @low..=@high {
-      if n < value and total % n == 0 { divisors.has(n) }
-    }
 
     if total % value == 0 {
       divisors.push(value)

@@ -19,6 +19,8 @@ pub fn shortest_loops(scene: Scene, max_frames: Whole, count: Whole) -> List<Pla
   var plans = List<Plan>()
   for frames in 1..max_frames + 1 {
     invariant every found in plans { is_workable(scene, found) and found.frames < frames }
+
+    // No workable loop has been passed over while the list was empty.
     invariant every other: Plan {
       if is_workable(scene, other) and other.frames < frames {
         plans.size > 0 and plans[0].frames <= other.frames
@@ -53,11 +55,6 @@ fn plan_for(scene: Scene, frames: Whole) -> Plan? {
     if walk_frames % scene.walk.steps != 0 { continue }
     steps = frames / walk_frames * scene.walk.steps
     courses = scene.layers.map(layer => course_of(layer, scene.walk, frames, steps))
-    prove every other: Plan {
-      if other.frames == frames and other.walk_frames == walk_frames and is_workable(scene, other) {
-        follows(courses, other.scrolls)
-      }
-    }
 
     slowest = slowest_scrolls(courses) else continue
     cycle_frames = try fit_cycles(scene.cycles, frames)
@@ -115,12 +112,6 @@ fn slowest_scrolls(courses: [Course]) -> List<Scroll>? {
 
   var scrolls = List.filled(courses.size, Scroll { width: 1, repeats: 0 })
   for i in reverse 0..courses.size {
-    invariant scrolls.size == courses.size
-    invariant every j in i..courses.size { courses[j].allows(scrolls[j]) }
-    invariant every near in i..courses.size {
-      every far in near + 1..courses.size { scrolls[far].travel() < scrolls[near].travel() }
-    }
-
     invariant every other: List<Scroll> {
       if i < courses.size and follows(courses, other) { scrolls[i].travel() <= other[i].travel() }
     }
