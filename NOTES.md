@@ -13,3 +13,17 @@
 4. A farther layer never moves as fast as a nearer one.
 5. A value that I locked never changes, and no other bends further than I allowed.
 6. No workable loop is shorter than the first one I'm shown, and I'm told that there's none only if there's none.
+
+## Other rules
+- One loop is listed for each length. A length is left out if its best fit is just a shorter loop played several times, so a fully locked scene has at most one.
+- Among fits of one length, the walk's timing stays as close as it can. Then each layer chooses, nearest first, leaving room for those behind it.
+- A layer's artwork is resized only if no allowed speed fits, and then by as few pixels as it can be.
+- The ground is the other way round: it's resized before the stride bends, since a new stride means redrawing the walk.
+- Ties go to fewer frames, narrower artwork and then the slower speed.
+- Speeds are per frame, so retiming the walk changes only the ground's. `fps` only affects the seconds that are shown.
+- No value may bend to 0. A still layer has a locked speed of 0, and only the farthest can be still, by rule 4.
+- A walk has at least 2 frames.
+- Names have to differ, ignoring case, and can't be `frame`, `step` or `walk`, which are the sheet's own columns. They can't hold `:` or `#`.
+- A number has at most 6 decimals, and a percentage at most 2. More are refused, not rounded.
+- A `--pick` past `--loops` lengthens the list.
+- In CSV, a name that a spreadsheet would run as a formula gets a `'` before it.
