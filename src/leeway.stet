@@ -34,6 +34,36 @@ pub spec fn Leeway.is_locked(self) -> Bool { @low == @wanted and @high == @wante
 
 pub spec fn WholeLeeway.is_locked(self) -> Bool { @low == @high }
 
+// Whether `low` and `high` are exactly the ends that the text after a ~ asks for.
+spec fn are_written_ends(low: Fraction, high: Fraction, wanted: Fraction, bend: Str) -> Bool {
+  if bend.cut_text("..") is (from, some(to)) {
+    numbers.read_fraction(from) == low and numbers.read_fraction(to) == high
+  } else if bend.strip_suffix("%") is some(digits) {
+    Percent.read(digits.trim()) is some(percent)
+      and low.is_exactly(wanted.numerator * (10_000 - percent.units), wanted.denominator * 10_000)
+      and high.is_exactly(wanted.numerator * (10_000 + percent.units), wanted.denominator * 10_000)
+  } else {
+    numbers.read_fraction(bend) is some(amount)
+      and is_sum(wanted, low, amount)
+      and is_sum(high, wanted, amount)
+  }
+}
+
+spec fn is_sum(total: Fraction, a: Fraction, b: Fraction) -> Bool {
+  total.is_exactly(
+    a.numerator * b.denominator + b.numerator * a.denominator,
+    a.denominator * b.denominator,
+  )
+}
+
+// Whether the range is the one that `text` gives to its value: no wider, and no narrower.
+spec fn Leeway.bends_as_written(self, text: Str) -> Bool {
+  match text.cut('~') {
+    (_, some(bend)) => are_written_ends(@low, @high, @wanted, bend.trim())
+    (_, none) => @is_locked()
+  }
+}
+
 pub fn Leeway.locked(value: Fraction) -> Leeway {
   Leeway { low: value, wanted: value, high: value }
 }
@@ -62,6 +92,9 @@ pub fn WholeLeeway.divisors_of(self, total: Whole) -> List<Whole> {
 
 pub fn read(text: Str) -> Leeway {
   claim if succeeds and not text.has('~') { result.is_locked() }
+  claim if succeeds {
+    numbers.read_fraction(text.cut('~').0) == result.wanted and result.bends_as_written(text)
+  }
 
   (value, bend) = text.cut('~')
   wanted = numbers.read_fraction(value) else fail Problem.not_a_number
@@ -71,6 +104,14 @@ pub fn read(text: Str) -> Leeway {
 // The range holds the whole numbers that are inside the one that was written.
 pub fn read_whole(text: Str) -> WholeLeeway {
   claim if succeeds and not text.has('~') { result.is_locked() }
+  claim if succeeds { numbers.read_whole(text.cut('~').0) == result.wanted }
+  claim if succeeds {
+    any written: Leeway {
+      written.wanted == Fraction(result.wanted)
+        and written.bends_as_written(text)
+        and every n: Whole { result.allows(n) == written.allows(n, 1) }
+    }
+  }
 
   (value, bend) = text.cut('~')
   wanted = numbers.read_whole(value) else fail Problem.not_whole
@@ -93,6 +134,8 @@ fn around(wanted: Fraction, bend: Str?) -> Leeway {
 
 // The products fit because a number that was read, and its denominator, are at most a million.
 fn read_ends(wanted: Fraction, bend: Str) -> (Fraction, Fraction) {
+  claim if succeeds { are_written_ends(result.0, result.1, wanted, bend) }
+
   if bend.cut_text("..") is (low, some(high)) { return (read_amount(low), read_amount(high)) }
   if bend.strip_suffix("%") is some(digits) {
     percent = Percent.read(digits.trim()) else fail Problem.bad_bend

@@ -36,3 +36,48 @@ test "divisors come closest first" {
   expect read_whole("10 ~ 9").divisors_of(24) == [8, 12, 6, 4, 3, 2, 1]
   expect read_whole("10 ~ 1").divisors_of(24) == []
 }
+
+// The numbers below are written out from digits, and compared in whole units.
+fn Fraction.is_ratio(self, numerator: i128, denominator: i128) -> Bool {
+  @numerator * denominator == numerator * @denominator
+}
+
+test "every percentage is read exactly, and never rounded" {
+  for hundredths in 0..10_000 {
+    percent = "{hundredths / 100}.{(hundredths % 100).zero_pad(2)}%"
+    speed = read("7/3 ~ {percent}")
+    expect speed.low.is_ratio(7 * (10_000 - hundredths), 30_000)
+    expect speed.high.is_ratio(7 * (10_000 + hundredths), 30_000)
+
+    reach = 1_920 * hundredths / 10_000
+    expect read_whole("1920 ~ {percent}")
+      == WholeLeeway { low: 1_920 - reach, wanted: 1_920, high: 1_920 + reach }
+  }
+}
+
+type Millionths = Int where 0 <= it <= 1_000_000_000_000
+
+fn decimal_text(number: Millionths) -> Text {
+  "{number / 1_000_000}.{(number % 1_000_000).zero_pad(6)}"
+}
+
+test "an amount is read exactly, or refused if it reaches too far" (a: Millionths, b: Millionths) {
+  (wanted, reach) = (max(a, b), min(a, b))
+  text = "{decimal_text(wanted)} ~ {decimal_text(reach)}"
+  if reach == wanted {
+    expect read(text) fails :bends_to_zero
+  } else if wanted + reach > 1_000_000_000_000 {
+    expect read(text) fails :bends_too_high
+  } else {
+    leeway = read(text)
+    expect leeway.low.is_ratio(wanted - reach, 1_000_000)
+    expect leeway.wanted.is_ratio(wanted, 1_000_000)
+    expect leeway.high.is_ratio(wanted + reach, 1_000_000)
+  }
+}
+
+test "a whole value's range is rounded inward at both ends" {
+  expect read_whole(each("24 ~ 21.1..26.9", "24 ~ 2 9/10", "24 ~ 12.49%"))
+    == WholeLeeway { low: 22, wanted: 24, high: 26 }
+  expect read_whole("24 ~ 12.5%") == WholeLeeway { low: 21, wanted: 24, high: 27 }
+}

@@ -20,11 +20,21 @@ pub fn Fraction.new(numerator: Natural, denominator: Positive = 1) -> Fraction {
 
 pub fn Fraction.is_zero(self) -> Bool { @numerator == 0 }
 
+// Whether this is exactly `numerator / denominator`.
+pub spec fn Fraction.is_exactly(self, numerator: Int, denominator: Int) -> Bool {
+  @numerator * denominator == numerator * @denominator
+}
+
+// The promises are worded with this and `equals`, so both say what they mean.
 pub fn Fraction.is_below(self, other: Fraction) -> Bool {
+  claim result == (@numerator * other.denominator < other.numerator * @denominator)
+
   i128(@numerator) * other.denominator < i128(other.numerator) * @denominator
 }
 
 pub fn Fraction.equals(self, other: Fraction) -> Bool {
+  claim result == @is_exactly(other.numerator, other.denominator)
+
   not @is_below(other) and not other.is_below(self)
 }
 
