@@ -1,147 +1,116 @@
-// Compares the solver with a slow model that tries every combination, on small random scenes. The
-// model shares no code with the solver. It counts speeds and strides in sixths of a pixel.
+// Compares the solver with a slow model that tries every combination, on random scenes. The model
+// shares no code with the solver.
 import random
 import ./scene_file
 import ./solver
+import ./worlds { Choice, Scale, World, random_world, unit }
 
-const longest = 24
-
-data Choice { low: Int, wanted: Int, high: Int }
-data Strip { width: Choice, sixths: Choice }
-
-// The strip at `ground` holds the stride in place of a speed.
-data World { walk: Choice, steps: Int, strips: List<Strip>, ground: Int, bird: Choice }
-data Answer { frames: Int, walk: Int, fits: List<Fit>, bird: Int }
-data Fit { width: Int, repeats: Int }
-
-fn random_choice(edit rng: random.Rng, wanted: Int, reach: Int, least: Int = 1) -> Choice {
-  if rng.below(4) == 0 { return Choice { low: wanted, wanted, high: wanted } }
-  low = max(wanted - rng.below(reach + 1), least)
-  Choice { low, wanted, high: wanted + rng.below(reach + 1) }
-}
-
-// Neighbors' speeds overlap, so the layers often compete, and are sometimes out of order.
-fn random_world(edit rng: random.Rng) -> World {
-  steps = 1 + rng.below(3)
-  step_frames = 2 + rng.below(2)
-  count = 1 + rng.below(4)
-  ground = rng.below(count)
-  var strips = List<Strip>()
-  for i in 0..count {
-    speed = (count - i) * 4 + rng.below(7)
-    pixels = 1 + rng.below(12)
-    width = random_choice(edit rng, pixels, 2)
-    sixths = random_choice(edit rng, if i == ground { speed * step_frames } else { speed }, 5)
-    strips.push(Strip { width, sixths })
-  }
-
-  wingbeat = 1 + rng.below(5)
-  bird = random_choice(edit rng, wingbeat, 1)
-  World { walk: random_choice(edit rng, steps * step_frames, 2, 2), steps, strips, ground, bird }
-}
-
-fn Choice.written(self, suffix: Str = "") -> Text {
-  if @low == @high { return "{@wanted}{suffix}" }
-  "{@wanted}{suffix} ~ {@low}{suffix}..{@high}{suffix}"
-}
-
-fn World.written(self) -> Text {
-  stride = @strips[@ground].sixths.written("/6")
-  var text = "walk: frames {@walk.written()}, steps {@steps}, stride {stride}\n"
-  for i, strip in @strips {
-    text += if i == @ground {
-      "ground: "
-    } else {
-      "layer {i}: speed {strip.sixths.written("/6")}, "
-    }
-
-    text += "width {strip.width.written()}\n"
-  }
-
-  "{text}cycle bird: frames {@bird.written()}"
-}
+pub data Answer { frames: Int, walk: Int, fits: List<Fit>, cycles: List<Int> }
+pub data Fit { width: Int, repeats: Int }
 
 // The allowed values that divide `frames`, closest first.
-fn Choice.divisors(self, frames: Int) -> List<Int> {
-  var found = List<Int>()
-  for n in @low..=@high {
-    if frames % n == 0 { found.push(n) }
-  }
-
-  found.sorted_by(n => (n - @wanted).abs())
+fn divisors(choice: Choice, frames: Int) -> List<Int> {
+  choice.wholes().filter(n => frames % n == 0).sorted_by(n => (n * unit - choice.wanted).abs())
 }
 
 // Tries every fit for each strip from `at` on, in order of preference, and backs up at a dead end.
-fn World.fits(self, frames: Int, steps: Int, at: Int, nearer_distance: Int) -> List<Fit>? {
-  strip = @strips.get(at) else return List<Fit>()
-  times = if at == @ground { steps } else { frames }
+fn fits_from(world: World, frames: Int, steps: Int, at: Int, nearer_distance: Int) -> List<Fit>? {
+  strip = world.strips.get(at) else return List<Fit>()
+  times = if at == world.ground { steps } else { frames }
   var options = List<Fit>()
-  for width in strip.width.low..=strip.width.high {
-    for repeats in 1..=strip.sixths.high * times / (6 * width) {
-      if 6 * width * repeats >= strip.sixths.low * times and width * repeats < nearer_distance {
+  for width in strip.width.wholes() {
+    for repeats in 0..=strip.rate.high * times / (unit * width) {
+      if unit * width * repeats >= strip.rate.low * times and width * repeats < nearer_distance {
         options.push(Fit { width, repeats })
       }
     }
   }
 
   options.sort_by(fit => {
-    resize = (fit.width - strip.width.wanted).abs()
-    drift = (6 * fit.width * fit.repeats - strip.sixths.wanted * times).abs()
-    if at == @ground { (drift, resize) } else { (resize, drift) }
+    resize = (fit.width * unit - strip.width.wanted).abs()
+    drift = (unit * fit.width * fit.repeats - strip.rate.wanted * times).abs()
+    if at == world.ground { (drift, resize) } else { (resize, drift) }
   })
 
   for fit in options {
-    if @fits(frames, steps, at + 1, fit.width * fit.repeats) is some(rest) { return [fit] + rest }
+    rest = fits_from(world, frames, steps, at + 1, fit.width * fit.repeats) else continue
+    return [fit] + rest
   }
 
   none
 }
 
-fn World.answer(self, frames: Int) -> Answer? {
-  bird = try @bird.divisors(frames).first()
-  for walk in @walk.divisors(frames).filter(n => n % @steps == 0) {
-    fits = @fits(frames, frames / walk * @steps, 0, Int.max_value()) else continue
-    return Answer { frames, walk, fits, bird }
+fn answer_for(world: World, frames: Int) -> Answer? {
+  var cycles = List<Int>()
+  for flipbook in world.flipbooks { cycles.push(try divisors(flipbook.frames, frames).first()) }
+  for walk in divisors(world.walk, frames).filter(n => n % world.steps == 0) {
+    fits = fits_from(world, frames, frames / walk * world.steps, 0, Int.max_value()) else continue
+    return Answer { frames, walk, fits, cycles }
   }
 
   none
 }
 
 fn Answer.is_at_start(self, frame: Int) -> Bool {
-  frame % @walk == 0 and frame % @bird == 0 and @fits.all(fit => frame * fit.repeats % @frames == 0)
+  frame % @walk == 0
+    and @cycles.all(length => frame % length == 0)
+    and @fits.all(fit => frame * fit.repeats % @frames == 0)
 }
 
-fn World.answers(self) -> List<Answer> {
-  var answers = List<Answer>()
-  for frames in 1..=longest {
-    answer = @answer(frames) else continue
-    if not frames.any_below(frame => frame > 0 and answer.is_at_start(frame)) {
-      answers.push(answer)
-    }
+// Every loop that should be listed, shortest first.
+pub fn answers(world: World) -> List<Answer> {
+  var found = List<Answer>()
+  for frames in 1..=world.longest {
+    answer = answer_for(world, frames) else continue
+    if not frames.any_below(frame => frame > 0 and answer.is_at_start(frame)) { found.push(answer) }
   }
 
-  answers
+  found
 }
 
-fn solved(text: Str) -> List<Answer> {
+fn solved(text: Str, longest: Int) -> List<Answer> {
   solver.shortest_loops(scene_file.parse(text), longest, longest).map(plan => Answer {
     frames: plan.frames,
     walk: plan.walk_frames,
     fits: plan.scrolls.map(scroll => Fit { width: scroll.width, repeats: scroll.repeats }),
-    bird: plan.cycle_frames[0],
+    cycles: plan.cycle_frames.map(length => Int(length)),
   })
 }
 
-test "the solver finds the same loops as trying everything" {
-  var rng = random.new(1), solvable = 0
-  for _ in 0..2_000 {
-    world = random_world(edit rng)
+// Returns the shortest loop of each scene that has one.
+fn compare(seed: u64, scale: Scale, count: Int) -> List<Answer> {
+  var rng = random.new(seed), shortest = List<Answer>()
+  for _ in 0..count {
+    world = random_world(edit rng, scale)
     text = world.written()
-    expected = world.answers()
-    expect (text, solved(text)) == (text, expected)
-    if not expected.is_empty() { solvable += 1 }
+    expected = answers(world)
+    expect (text, solved(text, world.longest)) == (text, expected)
+    if expected.first() is some(first) { shortest.push(first) }
   }
 
-  // Both outcomes have to be common for the comparison to mean much.
-  expect 500 < solvable < 1_500
+  shortest
 }
+
+// Each kind of scene has to be common for the comparison to mean much.
+fn expect_variety(shortest: [Answer]) {
+  for count in 0..=3 {
+    expect shortest.count(answer => answer.cycles.size == count) > 30
+  }
+
+  expect shortest.count(answer => answer.fits.any(fit => fit.repeats == 0)) > 30
+}
+
+test "the solver finds the same loops as trying everything" {
+  shortest = compare(1, :small, 2_000)
+  expect 500 < shortest.size < 1_500
+  expect_variety(shortest)
+}
+
+test "it also does for long loops" {
+  shortest = compare(2, :large, 1_000)
+  expect 250 < shortest.size < 750
+  expect shortest.count(answer => answer.frames > 100) > 100
+  expect_variety(shortest)
+}
+
+test "it also does for fresh scenes" (seed: u64, scale: Scale) { _ = compare(seed, scale, 5) }
