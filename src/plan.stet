@@ -13,6 +13,9 @@ pub data Plan {
 
 pub fn Plan.steps(self, walk: Walk) -> Int { @frames / @walk_frames * walk.steps }
 
+// How long one step takes.
+pub spec fn Plan.step_frames(self, walk: Walk) -> Int { @walk_frames / walk.steps }
+
 // In pixels per frame.
 pub fn Plan.speed(self, layer: Size) -> Fraction { Fraction(@scrolls[layer].distance(), @frames) }
 

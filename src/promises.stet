@@ -1,5 +1,6 @@
 // What the animator relies on, stated about the figures and poses that she's shown. Each follows
 // from `is_workable`, so these also check that its definition asks for enough.
+import ./numbers { Natural, Whole }
 import ./plan { Plan }
 import ./rules { is_workable }
 import ./scene { Scene }
@@ -15,13 +16,39 @@ pub proof fn no_frame_is_doubled_at_the_join(scene: Scene, plan: Plan) {
   claim pose_at(plan, plan.frames - 1) != pose_at(plan, 0)
 }
 
-// The ground's speed times the frames in a step is exactly the stride.
+// From any frame to the next, and from the last back to the first, no drawing is held or skipped.
+pub proof fn drawings_follow_in_order(scene: Scene, plan: Plan, frame: Natural) {
+  require is_workable(scene, plan), frame < plan.frames
+
+  spec now = pose_at(plan, frame)
+  spec next = pose_at(plan, (frame + 1) % plan.frames)
+  claim next.walk == (now.walk + 1) % plan.walk_frames
+  claim every i, length in plan.cycle_frames { next.cycles[i] == (now.cycles[i] + 1) % length }
+}
+
+// From any frame to any later one, even across the join, a layer moves at exactly the speed that's
+// reported for it. The offsets and the speed are counted in the same parts of a pixel.
+pub proof fn layers_scroll_evenly(scene: Scene, plan: Plan, i: Size, frame: Natural, wait: Whole) {
+  require is_workable(scene, plan), i < scene.layers.size, frame < plan.frames
+
+  spec speed = plan.speed(i)
+  spec now = pose_at(plan, frame).offsets[i]
+  spec later = pose_at(plan, (frame + wait) % plan.frames).offsets[i]
+  spec parts = speed.denominator
+  claim later.numerator
+      == (now.numerator + wait * speed.numerator) % (plan.scrolls[i].width * parts)
+    and now.denominator == parts
+    and later.denominator == parts
+}
+
+// The ground's speed times the frames in a step is exactly the stride. With the promise above,
+// that's how far the ground moves between any two frames that are a step apart.
 pub proof fn feet_do_not_slide(scene: Scene, plan: Plan) {
   require is_workable(scene, plan), scene.layers.any(layer => layer.pace is :ground)
 
   spec speed = plan.speed(scene.ground())
   spec stride = plan.stride(scene)
-  claim speed.numerator * (plan.walk_frames / scene.walk.steps) * stride.denominator
+  claim speed.numerator * plan.step_frames(scene.walk) * stride.denominator
     == stride.numerator * speed.denominator
   claim scene.walk.stride.allows(stride.numerator, stride.denominator)
   claim if scene.walk.stride.is_locked() { stride.equals(scene.walk.stride.wanted) }

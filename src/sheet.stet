@@ -3,6 +3,7 @@ import csv
 import unicode
 import ./numbers { Fraction, Natural, Whole }
 import ./plan { Plan }
+import ./rules { is_workable }
 import ./scene { Scene }
 import ./scroll { Scroll }
 
@@ -13,6 +14,13 @@ const decimals = 3
 const ticks_per_pixel = 1_000
 
 pub fn pose_at(plan: Plan, frame: Natural) -> Pose {
+  claim result.offsets.size == plan.scrolls.size
+  claim every i, offset in result.offsets {
+    offset.denominator == plan.frames
+      and offset.numerator
+        == frame * plan.scrolls[i].travel() % (plan.scrolls[i].width * plan.frames)
+  }
+
   Pose {
     walk: frame % plan.walk_frames,
     cycles: plan.cycle_frames.map(length => frame % length),
@@ -31,6 +39,8 @@ fn offset_at(scroll: Scroll, frames: Whole, frame: Natural) -> Fraction {
 }
 
 pub fn write_table<E>(scene: Scene, plan: Plan, print: fn([u8]) fails E) {
+  proved require is_workable(scene, plan)
+
   names = column_names(scene)
   widest = widest_cells(plan)
   widths = List.filled_by(names.size, i => max(unicode.display_width(names[i]), widest[i]))
@@ -41,11 +51,15 @@ pub fn write_table<E>(scene: Scene, plan: Plan, print: fn([u8]) fails E) {
 }
 
 pub fn write_csv<E>(scene: Scene, plan: Plan, print: fn([u8]) fails E) {
+  proved require is_workable(scene, plan)
+
   print(csv_line(column_names(scene)))
   each_row(scene, plan, cells => print(csv_line(cells)))
 }
 
 fn each_row<E>(scene: Scene, plan: Plan, visit: fn([Text]) fails E) {
+  proved require is_workable(scene, plan)
+
   // Each frame of the loop gets one row, in order, and the frame after the loop gets none.
   claim before row(_, _, frame) { frame == row.calls.size and frame < plan.frames }
   claim if succeeds { row.calls.size == plan.frames }
@@ -59,6 +73,21 @@ fn column_names(scene: Scene) -> List<Text> {
 }
 
 fn row(scene: Scene, plan: Plan, frame: Natural) -> List<Text> {
+  proved require is_workable(scene, plan)
+
+  // The step changes as the retimed walk's foot lands, which is when the ground has gone a stride.
+  claim result[1] == "{frame / plan.step_frames(scene.walk) + 1}"
+
+  // The other cells show this frame's pose, in the order of the columns.
+  spec shown = pose_at(plan, frame)
+  spec first_layer = 3 + scene.cycles.size
+  claim result.size == first_layer + scene.layers.size
+  claim result[0] == "{frame + 1}" and result[2] == "{shown.walk + 1}"
+  claim every i, drawing in shown.cycles { result[3 + i] == "{drawing + 1}" }
+  claim every i, offset in shown.offsets {
+    result[first_layer + i] == offset_text(offset, plan.scrolls[i].width)
+  }
+
   pose = pose_at(plan, frame)
   step = frame * scene.walk.steps / plan.walk_frames
   var cells: List<Text> = ["{frame + 1}", "{step + 1}", "{pose.walk + 1}"]
@@ -67,8 +96,18 @@ fn row(scene: Scene, plan: Plan, frame: Natural) -> List<Text> {
   cells
 }
 
+// The thousandth of a pixel that's nearest to the offset. A tie goes up.
+spec fn nearest_tick(offset: Fraction) -> Int {
+  claim 2 * (result * offset.denominator - 1_000 * offset.numerator).abs() <= offset.denominator
+
+  (2_000 * offset.numerator + offset.denominator) / (2 * offset.denominator)
+}
+
 // An offset that rounds up to the whole width is shown as 0, which is the same place.
 fn offset_text(offset: Fraction, width: Whole) -> Text {
+  spec tick = nearest_tick(offset)
+  claim result == "{tick / 1_000 % width}.{(tick % 1_000).zero_pad(3)}"
+
   ticks = offset.numerator.mul_div(ticks_per_pixel, offset.denominator, :half_up)
     else panic("an offset is less than its width")
   "{ticks / ticks_per_pixel % width}.{(ticks % ticks_per_pixel).zero_pad(decimals)}"

@@ -38,6 +38,12 @@ test "the printed ground moves one stride per step, though each frame is rounded
   }
 }
 
+test "the steps are counted by the retimed walk" {
+  scene = scene_file.parse("walk: frames 9 ~ 3, stride 10\nground: width 40")
+  rows = printed_rows(scene, solver.shortest_loops(scene, 1_000, 1)[0])
+  expect rows.map(cells => cells[1]) == [1, 1, 1, 2, 2, 2, 3, 3, 3, 4, 4, 4]
+}
+
 test "an offset is rounded to the nearest thousandth, and stays below the width" {
   expect offset_text(Fraction(2, 3), 5) == "0.667"
   expect offset_text(Fraction(49_999, 10_000), 5) == "0.000"
