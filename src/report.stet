@@ -2,6 +2,7 @@
 import unicode
 import ./numbers { Fraction, Whole }
 import ./plan { Plan }
+import ./rules { is_workable }
 import ./scene { Scene }
 
 // `task` is what the animator has to do to her artwork when this quantity bends.
@@ -16,34 +17,54 @@ type Change { name: Text, quantity: Quantity, wanted: Fraction, actual: Fraction
 
 // One line for each loop, to choose between them.
 pub fn overview(scene: Scene, plans: [Plan]) -> Text {
+  proved require every listed in plans { is_workable(scene, listed) }
+
   var rows: List<List<Text>> = [
     ["Loop", "Frames", "Seconds", "Steps", "Artwork changes", "Largest bend"],
   ]
-  for index, plan in plans {
-    bent = changes(scene, plan)
-    largest = match bent.max_by(change => change.percent().abs()) {
-      some(change) => "{change.name} {change.quantity.name} {change.percent_text()}"
-      none => "none"
-    }
+  for index, plan in plans { rows.push(overview_row(scene, plan, index + 1)) }
+  unicode.format_table(rows, [:right, :right, :right, :right, :right])
+}
 
-    tasks = bent.count(change => change.quantity.task is not none)
-    steps = plan.steps(scene.walk)
-    rows.push(["{index + 1}", "{plan.frames}", seconds(scene, plan), "{steps}", "{tasks}", largest])
+fn overview_row(scene: Scene, plan: Plan, number: Int) -> List<Text> {
+  proved require is_workable(scene, plan)
+  claim result[1] == "{plan.frames}" and result[3] == "{plan.frames / plan.step_frames(scene.walk)}"
+
+  bent = changes(scene, plan)
+  largest = match bent.max_by(change => change.percent().abs()) {
+    some(change) => "{change.name} {change.quantity.name} {change.percent_text()}"
+    none => "none"
   }
 
-  unicode.format_table(rows, [:right, :right, :right, :right, :right])
+  tasks = bent.count(change => change.quantity.task is not none)
+  steps = plan.steps(scene.walk)
+  ["{number}", "{plan.frames}", seconds(scene, plan), "{steps}", "{tasks}", largest]
 }
 
 // All that's needed to set one loop up.
 pub fn details(scene: Scene, plan: Plan, number: Int) -> Text {
+  proved require is_workable(scene, plan)
+
   heading = "Loop {number}: {plan.frames} frames, {seconds(scene, plan)} s at {scene.fps} fps, "
     + "{plan.steps(scene.walk).with_noun("step")} of {plan.stride(scene)} px\n"
-  [heading, layer_table(scene, plan), cycle_table(scene, plan), artwork_tasks(scene, plan)].join(
-    "\n"
-  )
+  layers = unicode.format_table(layer_rows(scene, plan), [:left, :right, :right, :right])
+  cycles = unicode.format_table(cycle_rows(scene, plan), [:left, :right, :right])
+  [heading, layers, cycles, artwork_tasks(scene, plan)].join("\n")
 }
 
-fn layer_table(scene: Scene, plan: Plan) -> Text {
+fn layer_rows(scene: Scene, plan: Plan) -> List<List<Text>> {
+  proved require is_workable(scene, plan)
+
+  // Below the heading, each layer has a row with the figures that the promises are about.
+  claim result.size == 1 + scene.layers.size
+  claim every i, layer in scene.layers {
+    row = result[1 + i]
+    row[0] == layer.name
+      and row[1] == "{plan.scrolls[i].width}"
+      and row[2] == "{plan.scrolls[i].repeats}"
+      and row[3] == "{plan.speed(i)}"
+  }
+
   var rows: List<List<Text>> = [["Layer", "Width", "Repeats", "Px/frame"]]
   for i, layer in scene.layers {
     speed = plan.speed(i)
@@ -56,17 +77,34 @@ fn layer_table(scene: Scene, plan: Plan) -> Text {
     rows.push([layer.name, "{scroll.width}", "{scroll.repeats}", "{speed}", remark])
   }
 
-  unicode.format_table(rows, [:left, :right, :right, :right])
+  rows
 }
 
-fn cycle_table(scene: Scene, plan: Plan) -> Text {
+// Whether the row shows a cycle of this length, with repeats that exactly fill the loop.
+spec fn shows_cycle(row: [Text], name: Str, length: Whole, frames: Whole) -> Bool {
+  repeats = frames / length
+  row.size == 3
+    and row[0] == name
+    and row[1] == "{length}"
+    and row[2] == "{repeats}"
+    and repeats * length == frames
+}
+
+fn cycle_rows(scene: Scene, plan: Plan) -> List<List<Text>> {
+  proved require is_workable(scene, plan)
+  claim result.size == 2 + scene.cycles.size
+  claim shows_cycle(result[1], "walk", plan.walk_frames, plan.frames)
+  claim every i, cycle in scene.cycles {
+    shows_cycle(result[2 + i], cycle.name, plan.cycle_frames[i], plan.frames)
+  }
+
   var rows: List<List<Text>> = [["Cycle", "Frames", "Repeats"]]
   rows.push(["walk", "{plan.walk_frames}", "{plan.frames / plan.walk_frames}"])
   for i, length in plan.cycle_frames {
     rows.push([scene.cycles[i].name, "{length}", "{plan.frames / length}"])
   }
 
-  unicode.format_table(rows, [:left, :right, :right])
+  rows
 }
 
 fn artwork_tasks(scene: Scene, plan: Plan) -> Text {
@@ -80,8 +118,31 @@ fn artwork_tasks(scene: Scene, plan: Plan) -> Text {
   if text.is_empty() { "No artwork needs to change.\n" } else { text }
 }
 
+// Whether the value is either unchanged or in the list.
+spec fn lists(all: [Change], name: Text, quantity: Quantity, wanted: Whole, actual: Whole) -> Bool {
+  actual == wanted
+    or all.has(Change { name, quantity, wanted: Fraction(wanted), actual: Fraction(actual) })
+}
+
 // Every value that differs from what was wanted.
 fn changes(scene: Scene, plan: Plan) -> List<Change> {
+  // Artwork that has to change is never left out, or the loop wouldn't close as she has drawn it.
+  claim lists(result, "walk", :length, scene.walk.frames.wanted, plan.walk_frames)
+  claim every i, layer in scene.layers {
+    lists(result, layer.name, :width, layer.width.wanted, plan.scrolls[i].width)
+  }
+
+  claim every i, cycle in scene.cycles {
+    lists(result, cycle.name, :length, cycle.frames.wanted, plan.cycle_frames[i])
+  }
+
+  claim plan.stride(scene).equals(scene.walk.stride.wanted) or result.has(Change {
+    name: "walk",
+    quantity: :stride,
+    wanted: scene.walk.stride.wanted,
+    actual: plan.stride(scene),
+  })
+
   walk = scene.walk
   var all: List<Change> = [
     Change.whole("walk", :length, walk.frames.wanted, plan.walk_frames),
