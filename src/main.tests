@@ -1,5 +1,9 @@
 // These tests run the real main on a simulated machine.
+import random
 import server/scenarios { CommandResult, run_command, start_command, write_file }
+import ./model
+import ./printout
+import ./worlds { Scale, World }
 
 const tiny = """
   fps: 12
@@ -66,6 +70,34 @@ test "the sheet alone, as CSV" with scenarios {
       == CommandResult { stdout: "{header}\n1,1,1,0.000\n2,2,2,1.500\n" }
     expect run_command("tiny --csv --pick 2").stdout.lines().size == 1 + 12
     expect run_command("tiny --csv --no-sheet").exit_code == 2
+  })
+}
+
+// Runs the command on the scene, with some of its loops listed and one of them picked.
+fn expect_printout(world: World, loops: [model.Answer], edit rng: random.Rng) {
+  count = 1 + rng.below(4)
+  pick = 1 + rng.below(min(loops.size, 4))
+  options = "- --max-frames {world.longest} --loops {count} --pick {pick}"
+  printed = run_command(options, input: world.written())
+  expect (printed.exit_code, printed.stderr) == (0, "")
+  printout.expect_report(world, loops.first_items(max(count, pick)), pick, printed.stdout)
+
+  csv = run_command("{options} --csv", input: world.written()).stdout
+  expect csv.replace(`"`, "").lines().map(line => copy line)
+    == printout.sheet_lines(world, loops[pick - 1]).map(line => line.replace(" ", ","))
+}
+
+test "every figure that's printed for a random scene is the model's" with scenarios {
+  scale = each(Scale.all)
+  with_tool(() => {
+    var rng = random.new(3), checked = 0
+    while checked < 150 {
+      world = worlds.random_world(edit rng, scale)
+      loops = model.answers(world)
+      if loops.is_empty() { continue }
+      expect_printout(world, loops, edit rng)
+      checked += 1
+    }
   })
 }
 

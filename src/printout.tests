@@ -1,0 +1,213 @@
+// Reads what the command printed for a random scene, as an animator would, and checks each figure
+// against the model's loops. It uses none of the program's code.
+import ./model { Answer }
+import ./worlds { Choice, World, unit }
+
+data Ratio { above: Int, below: Int }
+
+// A value that isn't what was wanted.
+data Bend { name: Text, quantity: Text, wanted: Ratio, actual: Ratio }
+
+fn Ratio.new(above: Int, below: Int = 1) -> Ratio {
+  Ratio { above: above / above.gcd(below), below: below / above.gcd(below) }
+}
+
+// Long division, which gives up after six places.
+Ratio is Shown {
+  fn text(self) -> Text {
+    whole = @above / @below
+    var digits = "", rest = @above % @below
+    while rest != 0 and digits.size < 6 {
+      digits += "{rest * 10 / @below}"
+      rest = rest * 10 % @below
+    }
+
+    if rest == 0 {
+      return if digits.is_empty() { "{whole}" } else { "{whole}.{digits}" }
+    }
+
+    fraction = "{@above % @below}/{@below}"
+    if whole == 0 { fraction } else { "{whole} {fraction}" }
+  }
+}
+
+// Whether `text` is this ratio to two decimals. A float may take an exact tie either way.
+fn Ratio.rounds_to(self, text: Str) -> Bool {
+  (whole, decimals) = text.cut('.')
+  hundredths = "{whole}{(decimals else "").pad_end(2, '0')}".to_int() else return false
+  2 * (hundredths * @below - 100 * @above).abs() <= @below
+}
+
+fn Bend.percent(self) -> Ratio {
+  base = @wanted.above * @actual.below
+  Ratio(100 * (@actual.above * @wanted.below - base).abs(), base)
+}
+
+fn Bend.is_shown_as(self, text: Str) -> Bool {
+  sign = if @actual.above * @wanted.below < @wanted.above * @actual.below { "-" } else { "+" }
+  if text == "under 0.01%" { return @percent().rounds_to("0") }
+  text.strip_prefix(sign)?.strip_suffix("%") is some(size) and @percent().rounds_to(size)
+}
+
+fn Bend.is_larger_than(self, other: Bend) -> Bool {
+  @percent().above * other.percent().below > other.percent().above * @percent().below
+}
+
+fn steps_in(world: World, answer: Answer) -> Int { answer.frames * world.steps / answer.walk }
+
+fn distance(answer: Answer, i: Int) -> Int { answer.fits[i].width * answer.fits[i].repeats }
+
+fn stride_in(world: World, answer: Answer) -> Ratio {
+  Ratio(distance(answer, world.ground), steps_in(world, answer))
+}
+
+fn bend(name: Str, quantity: Str, asked: Choice, actual: Ratio) -> Bend {
+  Bend { name, quantity, wanted: Ratio(asked.wanted, unit), actual }
+}
+
+fn bends_in(world: World, answer: Answer) -> List<Bend> {
+  var all: List<Bend> = [
+    bend("walk", "length", world.walk, Ratio(answer.walk)),
+    bend("walk", "stride", world.strips[world.ground].rate, stride_in(world, answer)),
+  ]
+  for i, strip in world.strips {
+    all.push(bend(strip.name, "width", strip.width, Ratio(answer.fits[i].width)))
+    speed = Ratio(distance(answer, i), answer.frames)
+    if i != world.ground { all.push(bend(strip.name, "speed", strip.rate, speed)) }
+  }
+
+  for i, flipbook in world.flipbooks {
+    all.push(bend(flipbook.name, "length", flipbook.frames, Ratio(answer.cycles[i])))
+  }
+
+  all.filter(each => each.actual != each.wanted)
+}
+
+// A line for each of these, with the words before the name and after the numbers.
+fn Bend.task(self) -> (Str, Str)? {
+  match @quantity {
+    "width" => ("Resize", "px")
+    "length" => ("Retime", "frames")
+    "stride" => ("Redraw the stride of", "px")
+    else => none
+  }
+}
+
+fn expect_overview_row(world: World, answer: Answer, number: Int, line: Str) {
+  bends = bends_in(world, answer)
+  words = line.words().list()
+  tasks = bends.count(each => each.task() is not none)
+  expect words[..2].join(" ") == "{number} {answer.frames}"
+  expect Ratio(answer.frames, 24).rounds_to(words[2])
+  expect words[3..5].join(" ") == "{steps_in(world, answer)} {tasks}"
+  if bends.is_empty() {
+    expect words[5..].join(" ") == "none"
+  } else {
+    named = bends.first_where(each => each.name == words[5] and each.quantity == words[6])
+    expect named is some(largest)
+      and largest.is_shown_as(words[7..].join(" "))
+      and not bends.any(other => other.is_larger_than(largest))
+  }
+}
+
+fn layer_lines(world: World, answer: Answer) -> List<Text> {
+  var lines: List<Text> = ["Layer Width Repeats Px/frame"]
+  for i, strip in world.strips {
+    speed = Ratio(distance(answer, i), answer.frames)
+    wanted = Ratio(strip.rate.wanted, unit)
+    var line = "{strip.name} {answer.fits[i].width} {answer.fits[i].repeats} {speed}"
+    if i == world.ground {
+      line += " (one stride per step)"
+    } else if speed != wanted {
+      line += " (wanted {wanted})"
+    }
+
+    lines.push(line)
+  }
+
+  lines
+}
+
+fn cycle_lines(world: World, answer: Answer) -> List<Text> {
+  var lines: List<Text> = [
+    "Cycle Frames Repeats",
+    "walk {answer.walk} {answer.frames / answer.walk}",
+  ]
+  for i, length in answer.cycles {
+    lines.push("{world.flipbooks[i].name} {length} {answer.frames / length}")
+  }
+
+  lines
+}
+
+fn expect_tasks(world: World, answer: Answer, lines: [Text]) {
+  tasks = bends_in(world, answer).filter(each => each.task() is not none)
+  if tasks.is_empty() {
+    expect lines == ["No artwork needs to change."]
+    return
+  }
+
+  expect lines.size == tasks.size
+  for i, task in tasks {
+    (verb, units) = task.task() else panic("the others were filtered out")
+    (sentence, percent) = lines[i].cut_text(" (")
+    expect sentence == "{verb} {task.name} from {task.wanted} to {task.actual} {units}"
+    expect percent?.strip_suffix(").") is some(shown) and task.is_shown_as(shown)
+  }
+}
+
+// Plays the loop a frame at a time, where the program works each row out from its number.
+pub fn sheet_lines(world: World, answer: Answer) -> List<Text> {
+  names = world.flipbooks.map(flipbook => flipbook.name) + world.strips.map(strip => strip.name)
+  lengths = [answer.walk] + answer.cycles
+  var lines: List<Text> = ["frame step walk {names.join(" ")}"]
+  var drawings = lengths.map(_ => 1), step = 1, frames_into_step = 0
+  var offsets = answer.fits.map(_ => 0)  // In pixels times the loop's length.
+  for frame in 1..=answer.frames {
+    var line = "{frame} {step}"
+    for i, length in lengths {
+      line += " {drawings[i]}"
+      drawings[i] = if drawings[i] == length { 1 } else { drawings[i] + 1 }
+    }
+
+    for i, fit in answer.fits {
+      nearest = (2_000 * offsets[i] + answer.frames) / (2 * answer.frames) % (1_000 * fit.width)
+      line += " {nearest / 1_000}.{(nearest % 1_000).zero_pad(3)}"
+      offsets[i] = (offsets[i] + distance(answer, i)) % (fit.width * answer.frames)
+    }
+
+    lines.push(line)
+    frames_into_step += 1
+    if frames_into_step * world.steps == answer.walk {
+      step += 1
+      frames_into_step = 0
+    }
+  }
+
+  expect drawings.all(drawing => drawing == 1) and offsets.all(offset => offset == 0)
+  lines
+}
+
+// The lines between blank ones, with one space between their words.
+fn paragraphs(output: Str) -> List<List<Text>> {
+  output.split_text("\n\n").map(part => part.lines().map(line => line.words().list().join(" ")))
+}
+
+// `pick` counts from 1.
+pub fn expect_report(world: World, listed: [Answer], pick: Int, output: Str) {
+  parts = paragraphs(output)
+  expect parts.size == 8 and parts[0].size == 1 + listed.size
+  for i, each in listed { expect_overview_row(world, each, i + 1, parts[0][1 + i]) }
+
+  answer = listed[pick - 1]
+  seconds = parts[0][pick].words().list()[2]
+  steps = steps_in(world, answer).with_noun("step")
+  length = "{answer.frames} frames, {seconds} s at 24 fps"
+  expect parts[1] == ["Loop {pick}: {length}, {steps} of {stride_in(world, answer)} px"]
+  expect parts[2] == layer_lines(world, answer)
+  expect parts[3] == cycle_lines(world, answer)
+  expect_tasks(world, answer, parts[4])
+  expect parts[6] == sheet_lines(world, answer)
+  expect parts[7]
+    == ["Export frames 1 to {answer.frames}. Frame {answer.frames + 1} would be frame 1 again."]
+}
