@@ -132,6 +132,26 @@ test "a scene with no loop exits with 1" with scenarios {
   })
 }
 
+test "the reason for having no loop is the model's, on random scenes" with scenarios {
+  scale = each(Scale.all)
+  with_tool(() => {
+    var rng = random.new(4), reasons = List<Text>()
+    while reasons.size < 200 {
+      var world = worlds.random_world(edit rng, scale)
+      world.longest = 2 + rng.below(world.longest - 1)
+      if not model.answers(world).is_empty() { continue }
+      reason = model.reason(world)
+      expect run_command("- --max-frames {world.longest}", input: world.written())
+        == refusal(1, "no loop fits in {world.longest} frames: {reason}")
+      reasons.push(reason)
+    }
+
+    for kind in ["is listed behind", "the walk alone", "but strip", "but flip"] {
+      expect reasons.count(reason => reason.contains(kind)) >= 5
+    }
+  })
+}
+
 test "bad input exits with 2" with scenarios {
   with_tool(() => {
     expect run_command("missing") == refusal(2, "missing: no such file or folder")

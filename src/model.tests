@@ -68,6 +68,45 @@ pub fn answers(world: World) -> List<Answer> {
   found
 }
 
+// How far a strip moves in one walk of this length, at this rate.
+fn reach(world: World, at: Int, rate: Int, walk: Int) -> Int {
+  rate * if at == world.ground { world.steps } else { walk }
+}
+
+fn may_be_slower(world: World, far: Int, near: Int) -> Bool {
+  world.walk.wholes().filter(walk => walk % world.steps == 0).any(walk => {
+    reach(world, far, world.strips[far].rate.low, walk)
+      < reach(world, near, world.strips[near].rate.high, walk)
+  })
+}
+
+// What the animator should be told about a scene that has no loop.
+pub fn reason(world: World) -> Text {
+  for far, strip in world.strips {
+    for near in reverse 0..far {
+      if may_be_slower(world, far, near) { continue }
+      return "{strip.name} is listed behind {world.strips[near].name}, but can't be slower than it"
+    }
+  }
+
+  var partial = World { ..world, strips: [], flipbooks: [] }, fitted = "the walk"
+  var shortest = answers(partial).first()?.frames else return "the walk alone is longer"
+  for name in world.strips.map(strip => strip.name) + world.flipbooks.map(book => book.name) {
+    if world.strips.get(partial.strips.size) is some(strip) {
+      partial.strips.push(strip)
+    } else {
+      partial.flipbooks.push(world.flipbooks[partial.flipbooks.size])
+    }
+
+    advice = "but {name} can't join in. Let a value bend further"
+    shortest = answers(partial).first()?.frames
+      else return "{shortest} frames would do for {fitted}, {advice}"
+    fitted += " and {name}"
+  }
+
+  panic("the scene has a loop")
+}
+
 fn solved(text: Str, longest: Int) -> List<Answer> {
   solver.shortest_loops(scene_file.parse(text), longest, longest).map(plan => Answer {
     frames: plan.frames,

@@ -1,46 +1,131 @@
 // Says why a scene has no loop, so that the animator knows which value to loosen.
+part proofs/obstacle
+
+import ./leeway { Leeway }
 import ./numbers { Whole }
+import ./plan { Plan }
+import ./rules { has_no_loop, is_workable, layer_fits, walk_fits }
 import ./scene { Layer, Scene, Walk }
+import ./scroll { Scroll }
 import ./solver
 
-// The search has to have failed for this scene and this limit.
+// A scene's parts are its layers and then its cycles. A misfit is the first that can't join those
+// before it, which would loop in `frames`.
+type Obstacle =
+  | out_of_order(nearer: Size, farther: Size)
+  | long_walk
+  | misfit(part: Size, frames: Whole)
+
 pub fn explain(scene: Scene, max_frames: Whole) -> Text {
-  for i, farther in scene.layers {
-    nearer = scene.layers[..i].last_where(layer => not can_outrun(layer, farther, scene.walk))
-      else continue
-    return "{farther.name} is listed behind {nearer.name}, but can't be slower than it"
+  proved require has_no_loop(scene, max_frames)
+
+  names = scene.layers.map(layer => layer.name) + scene.cycles.map(cycle => cycle.name)
+  match find(scene, max_frames) {
+    :out_of_order(nearer, farther) =>
+      "{names[farther]} is listed behind {names[nearer]}, but can't be slower than it"
+    :long_walk => "the walk alone is longer"
+    :misfit(part, frames) => {
+      var fitted = "the walk"
+      for name in names[..part] { fitted += " and {name}" }
+      "{frames} frames would do for {fitted}, but {names[part]} can't join in. Let a value bend further"
+    }
+  }
+}
+
+fn find(scene: Scene, max_frames: Whole) -> Obstacle {
+  claim if result is :out_of_order(nearer, farther) {
+    nearer < farther < scene.layers.size
+      and never_outruns(scene.layers[nearer], scene.layers[farther], scene.walk)
   }
 
-  first_misfit(scene, max_frames)
-}
+  claim if result is :long_walk {
+    every length in 1..=max_frames { not walk_fits(scene.walk, length, length) }
+  }
 
-// The walk's timing sets the ground's speed, so this tries the quickest walk and the slowest.
-fn can_outrun(nearer: Layer, farther: Layer, walk: Walk) -> Bool {
-  [walk.frames.low.round_up(walk.steps), walk.frames.high.round_down(walk.steps)].any(frames => {
-    near = solver.course_of(nearer, walk, frames, walk.steps)
-    far = solver.course_of(farther, walk, frames, walk.steps)
-    i128(near.rate.high.numerator) * near.count * far.rate.low.denominator
-      > i128(far.rate.low.numerator) * far.count * near.rate.high.denominator
-  })
-}
+  claim if result is :misfit(part, frames) {
+    part < scene.layers.size + scene.cycles.size
+      and frames <= max_frames
+      and has_loop(first_parts(scene, part), frames)
+      and has_no_loop(first_parts(scene, part + 1), max_frames)
+  }
 
-// Starts from the walk alone, and adds the scene's parts until one of them doesn't fit.
-fn first_misfit(scene: Scene, max_frames: Whole) -> Text {
-  names = scene.layers.map(layer => layer.name) + scene.cycles.map(cycle => cycle.name)
-  var frames = shortest_with_parts(scene, 0, max_frames) else return "the walk alone is longer"
-  var fitted = "the walk"
-  for i, name in names {
-    frames = shortest_with_parts(scene, i + 1, max_frames)
-      else return "{frames} frames would do for {fitted}, but {name} can't join in. Let a value bend further"
-    fitted += " and {name}"
+  for farther, far in scene.layers {
+    nearer = scene.layers[..farther].find_last_where(near => not can_outrun(near, far, scene.walk))
+      else continue
+    return :out_of_order(nearer, farther)
+  }
+
+  // This starts from the walk alone, and adds the scene's parts until one of them doesn't fit.
+  var frames = shortest_length(first_parts(scene, 0), max_frames) else return :long_walk
+  for part in 0..scene.layers.size + scene.cycles.size {
+    invariant frames <= max_frames and has_loop(first_parts(scene, part), frames)
+
+    frames =
+      shortest_length(first_parts(scene, part + 1), max_frames) else return :misfit(part, frames)
   }
 
   panic("the whole scene has no loop")
 }
 
-// The parts are the layers and then the cycles.
-fn shortest_with_parts(scene: Scene, count: Size, max_frames: Whole) -> Whole? {
+spec fn has_loop(scene: Scene, frames: Whole) -> Bool {
+  any plan: Plan { is_workable(scene, plan) and plan.frames == frames }
+}
+
+// Whether the layer may scroll like this, in a loop of `frames` whose walk takes `length`.
+spec fn may_scroll(layer: Layer, walk: Walk, scroll: Scroll, length: Whole, frames: Whole) -> Bool {
+  walk_fits(walk, length, frames)
+    and layer_fits(layer, walk, scroll, frames, frames / length * walk.steps)
+}
+
+// However the walk is timed and these two layers bend, in a loop of any length, the nearer one
+// doesn't travel further.
+spec fn never_outruns(nearer: Layer, farther: Layer, walk: Walk) -> Bool {
+  every length: Whole, frames: Whole, near: Scroll, far: Scroll {
+    if may_scroll(nearer, walk, near, length, frames)
+        and may_scroll(farther, walk, far, length, frames) {
+      near.travel() <= far.travel()
+    }
+  }
+}
+
+// The walk's timing sets the ground's speed, so this tries the quickest walk and the slowest.
+fn can_outrun(nearer: Layer, farther: Layer, walk: Walk) -> Bool {
+  claim result or never_outruns(nearer, farther, walk)
+
+  quickest = walk.frames.low.round_up(walk.steps)
+  slowest = walk.frames.high.round_down(walk.steps)
+  prove every length: Whole, frames: Whole, near: Scroll, far: Scroll {
+    if may_scroll(nearer, walk, near, length, frames)
+        and may_scroll(farther, walk, far, length, frames)
+        and near.travel() > far.travel() {
+      gains(nearer, farther, walk, quickest) or gains(nearer, farther, walk, slowest)
+    }
+  } by {
+    a_lead_is_gained_in_each_walk(nearer, farther, walk, near, far, length, frames)
+    an_extreme_walk_gains_too(nearer, farther, walk, quickest, length, slowest)
+  }
+
+  can_gain(nearer, farther, walk, quickest) or can_gain(nearer, farther, walk, slowest)
+}
+
+// Whether the nearer layer at its fastest gets ahead of the farther at its slowest, in one walk.
+fn can_gain(nearer: Layer, farther: Layer, walk: Walk, length: Whole) -> Bool {
+  claim result == gains(nearer, farther, walk, length)
+
+  near = solver.course_of(nearer, walk, length, walk.steps)
+  far = solver.course_of(farther, walk, length, walk.steps)
+  i128(near.rate.high.numerator) * near.count * far.rate.low.denominator
+    > i128(far.rate.low.numerator) * far.count * near.rate.high.denominator
+}
+
+fn first_parts(scene: Scene, count: Size) -> Scene {
   layers = scene.layers.first_items(count)
-  cycles = scene.cycles.first_items(count - layers.size)
-  solver.shortest_loops(Scene { ..scene, layers, cycles }, max_frames, 1).first()?.frames
+  Scene { ..scene, layers, cycles: scene.cycles.first_items(count - layers.size) }
+}
+
+fn shortest_length(scene: Scene, max_frames: Whole) -> Whole? {
+  claim if result is some(frames) { frames <= max_frames and has_loop(scene, frames) }
+  claim if result is none { has_no_loop(scene, max_frames) }
+
+  solver.shortest_loops(scene, max_frames, 1).first()?.frames
 }

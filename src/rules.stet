@@ -16,6 +16,10 @@ pub spec fn is_workable(scene: Scene, plan: Plan) -> Bool {
     and farther_is_slower(plan.scrolls)
 }
 
+pub spec fn has_no_loop(scene: Scene, max_frames: Whole) -> Bool {
+  every plan: Plan { not (is_workable(scene, plan) and plan.frames <= max_frames) }
+}
+
 // The walk has an allowed length, plays a whole number of times, and lands each step on a frame.
 pub spec fn walk_fits(walk: Walk, length: Int, frames: Int) -> Bool {
   walk.frames.allows(length) and frames % length == 0 and length % walk.steps == 0
