@@ -2,7 +2,7 @@
 import unicode
 import ./numbers { Fraction, Whole }
 import ./plan { Plan }
-import ./rules { is_workable }
+import ./rules { has_no_loop, is_workable }
 import ./scene { Scene }
 
 // `task` is what the animator has to do to her artwork when this quantity bends.
@@ -18,6 +18,9 @@ type Change { name: Text, quantity: Quantity, wanted: Fraction, actual: Fraction
 // One line for each loop, to choose between them.
 pub fn overview(scene: Scene, plans: [Plan]) -> Text {
   proved require every listed in plans { is_workable(scene, listed) }
+
+  // The loop that's shown first is as short as any, whatever the limit on the search was.
+  proved require plans.size > 0 and has_no_loop(scene, plans[0].frames - 1)
 
   var rows: List<List<Text>> = [
     ["Loop", "Frames", "Seconds", "Steps", "Artwork changes", "Largest bend"],

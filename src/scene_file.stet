@@ -20,8 +20,13 @@ const default_steps = 2
 const reserved_names: List<Text> = ["frame", "step", "walk"]
 
 pub fn parse(text: Str) -> Scene {
+  // The promise that the feet don't slide is about this one layer.
+  claim if succeeds { result.layers.count(layer => layer.pace is :ground) == 1 }
+
   var draft = Draft {}
   for index, line in text.lines() {
+    invariant draft.layers.count(layer => layer.pace is :ground) <= 1
+
     (content, _) = line.cut('#')
     if content.is_blank() { continue }
     draft.add_line(content) catch e { fail Error { line: index + 1, message: e.message } }

@@ -8,6 +8,7 @@ import ./scroll { Course, Scroll }
 // Returns up to `count` loops, each of a different length.
 pub fn shortest_loops(scene: Scene, max_frames: Whole, count: Whole) -> List<Plan> {
   claim every found in result { is_workable(scene, found) and found.frames <= max_frames }
+  claim every i in 1..result.size { result[i - 1].frames < result[i].frames }
 
   // If there's any workable loop, one is found, and the first is as short as any.
   claim every other: Plan {
