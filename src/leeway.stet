@@ -7,6 +7,7 @@ pub data Leeway { low: Fraction, wanted: Fraction, high: Fraction }
   where not wanted.is_below(low)
     and not high.is_below(wanted)
     and not Fraction(max_number).is_below(high)
+    and wanted.denominator <= max_number
 
 pub data WholeLeeway { low: Whole, wanted: Whole, high: Whole } where low <= wanted <= high
 

@@ -119,6 +119,10 @@ fn can_gain(nearer: Layer, farther: Layer, walk: Walk, length: Whole) -> Bool {
 }
 
 fn first_parts(scene: Scene, count: Size) -> Scene {
+  claim result.walk == scene.walk
+  claim result.layers == scene.layers[..min(count, scene.layers.size)]
+  claim result.cycles == scene.cycles[..(count - scene.layers.size).clamp(0, scene.cycles.size)]
+
   layers = scene.layers.first_items(count)
   Scene { ..scene, layers, cycles: scene.cycles.first_items(count - layers.size) }
 }

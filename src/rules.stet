@@ -1,8 +1,8 @@
 // What makes a loop workable, in exact arithmetic. The solver is proved against these definitions.
-import ./numbers { Whole }
+import ./numbers { Whole, max_number }
 import ./plan { Plan }
 import ./scene { Cycle, Layer, Scene, Walk }
-import ./scroll { Scroll }
+import ./scroll { Scroll, max_distance }
 
 pub spec fn is_workable(scene: Scene, plan: Plan) -> Bool {
   walk_fits(scene.walk, plan.walk_frames, plan.frames)
@@ -51,4 +51,15 @@ pub spec fn farther_is_slower(scrolls: [Scroll]) -> Bool {
   every near in 0..scrolls.size {
     every far in near + 1..scrolls.size { scrolls[far].travel() < scrolls[near].travel() }
   }
+}
+
+// This is why positions can be worked out in 64 bits.
+pub proof fn repeats_are_bounded(scene: Scene, plan: Plan, i: Size) {
+  require is_workable(scene, plan), i < plan.scrolls.size
+  claim plan.scrolls[i].repeats <= max_distance
+
+  spec steps = plan.frames / plan.walk_frames * scene.walk.steps
+  prove 0 <= steps <= plan.frames
+  prove layer_fits(scene.layers[i], scene.walk, plan.scrolls[i], plan.frames, steps)
+  prove plan.scrolls[i].travel() <= max_number * plan.frames
 }

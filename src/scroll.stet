@@ -1,7 +1,10 @@
 // Fits one layer to a loop of a given length. A layer is back at its start when it has moved a
 // whole number of widths, so its speed has to be the fraction repeats * width / frames.
 import ./leeway { Leeway, WholeLeeway }
-import ./numbers { Natural, Whole }
+import ./numbers { Natural, Whole, max_number }
+
+// The highest speed, kept up for the longest loop.
+pub const max_distance = max_number * max_number
 
 pub data Scroll { width: Whole, repeats: Natural }
 
@@ -26,7 +29,11 @@ pub fn Course.least_distance(self) -> Natural {
   claim (result - 1) * @rate.low.denominator
     < @rate.low.numerator * @count
     <= result * @rate.low.denominator
+  claim result <= max_distance
+  claim never panics
 
+  prove @rate.wanted.numerator <= max_number * @rate.wanted.denominator
+  prove @rate.low.numerator <= max_number * @rate.low.denominator
   @rate.low.numerator.mul_div(@count, @rate.low.denominator, :ceiling)
     else panic("a rate and a count are each at most a million")
 }
@@ -35,6 +42,8 @@ pub fn Course.most_distance(self) -> Natural {
   claim result * @rate.high.denominator
     <= @rate.high.numerator * @count
     < (result + 1) * @rate.high.denominator
+  claim result <= max_distance
+  claim never panics
 
   @rate.high.numerator.mul_div(@count, @rate.high.denominator, :floor)
     else panic("a rate and a count are each at most a million")
@@ -47,6 +56,9 @@ pub proof fn distances_between_are_allowed(course: Course, scroll: Scroll) {
 
 // Returns the scroll that moves least, among those that move at least `least`.
 pub fn slowest(widths: WholeLeeway, least: Natural) -> Scroll {
+  proved require least <= max_distance + 1
+  claim never panics
+  claim result.travel() < least + widths.low
   claim widths.allows(result.width) and result.travel() >= least
   claim every other: Scroll {
     if widths.allows(other.width) and other.travel() >= least { result.travel() <= other.travel() }
@@ -58,6 +70,7 @@ pub fn slowest(widths: WholeLeeway, least: Natural) -> Scroll {
   // Wider artwork only helps if it takes fewer repeats, so this skips to the next width that does.
   while repeats > 1 and best.distance() > least {
     invariant (repeats - 1) * widths.low < least
+    invariant best.travel() < least + widths.low
     invariant every other: Scroll {
       if widths.allows(other.width) and other.travel() >= least and other.repeats >= repeats {
         best.travel() <= other.travel()

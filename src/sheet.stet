@@ -73,7 +73,8 @@ fn column_names(scene: Scene) -> List<Text> {
 }
 
 fn row(scene: Scene, plan: Plan, frame: Natural) -> List<Text> {
-  proved require is_workable(scene, plan)
+  proved require is_workable(scene, plan), frame < plan.frames
+  claim never panics
 
   // The step changes as the retimed walk's foot lands, which is when the ground has gone a stride.
   claim result[1] == "{frame / plan.step_frames(scene.walk) + 1}"
@@ -86,6 +87,10 @@ fn row(scene: Scene, plan: Plan, frame: Natural) -> List<Text> {
   claim every i, drawing in shown.cycles { result[3 + i] == "{drawing + 1}" }
   claim every i, offset in shown.offsets {
     result[first_layer + i] == offset_text(offset, plan.scrolls[i].width)
+  }
+
+  prove every i in 0..plan.scrolls.size { plan.scrolls[i].repeats <= scroll.max_distance } by {
+    rules.repeats_are_bounded(scene, plan, i)
   }
 
   pose = pose_at(plan, frame)

@@ -7,6 +7,7 @@ import ./scroll { Course, Scroll }
 
 // Returns up to `count` loops, each of a different length.
 pub fn shortest_loops(scene: Scene, max_frames: Whole, count: Whole) -> List<Plan> {
+  claim never panics
   claim every found in result { is_workable(scene, found) and found.frames <= max_frames }
   claim every i in 1..result.size { result[i - 1].frames < result[i].frames }
 
@@ -113,6 +114,7 @@ fn slowest_scrolls(courses: [Course]) -> List<Scroll>? {
 
   var scrolls = List.filled(courses.size, Scroll { width: 1, repeats: 0 })
   for i in reverse 0..courses.size {
+    invariant every each in scrolls { each.travel() <= scroll.max_distance }
     invariant every other: List<Scroll> {
       if i < courses.size and follows(courses, other) { scrolls[i].travel() <= other[i].travel() }
     }
