@@ -152,10 +152,46 @@ test "the reason for having no loop is the model's, on random scenes" with scena
   })
 }
 
+const extreme_rates: List<Text> = [
+  "0.000001",
+  "1/1000000",
+  "999999 999998/999999",
+  "1000000",
+  "0.000002 ~ 0.000001..1000000",
+  "500000.000001 ~ 99.99%",
+  "500000 ~ 499999.999999",
+]
+
+// The search is proved not to overflow, but the report and the reason for having no loop aren't.
+test "the largest and smallest rates get a report or a reason" with scenarios {
+  width = each("1", "1000000")
+  walk = each("frames 2, steps 2", "frames 3 ~ 2..1000000, steps 1")
+  with_tool(() => {
+    for stride in extreme_rates {
+      for speed in extreme_rates {
+        ground = "walk: {walk}, stride {stride}\nground: width {width}\n"
+        layer = "layer other: width {width}, speed {speed}\n"
+        for scene in [ground + layer, layer + ground] {
+          printed = run_command("- --max-frames 6", input: scene)
+          if solver.shortest_loops(scene_file.parse(scene), 6, 1).size > 0 {
+            expect printed.exit_code == 0 and printed.stderr == ""
+            expect printed.stdout.ends_with("would be frame 1 again.\n")
+          } else {
+            expect printed.exit_code == 1 and printed.stdout == ""
+            expect printed.stderr.starts_with("cleanloop: no loop fits in 6 frames: ")
+          }
+        }
+      }
+    }
+  })
+}
+
 test "bad input exits with 2" with scenarios {
   with_tool(() => {
     expect run_command("missing") == refusal(2, "missing: no such file or folder")
     expect run_command("-", input: "\nground:") == refusal(2, "line 2: width is missing")
+    expect run_command("-", input: "walk: frames 2, stride 1")
+      == refusal(2, "the scene needs a line such as `ground path: width 960`")
     write_file("binary", [u8(255)])
     expect run_command("binary") == refusal(2, "the scene isn't UTF-8 text")
     expect run_command("tiny --loops 0").exit_code == 2

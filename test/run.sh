@@ -32,5 +32,11 @@ expect_text err 'no loop fits in 95 frames'
 expect_exit 2 "$PROGRAM" missing
 expect_text err 'no such file or folder'
 
+# A sheet that couldn't be written mustn't look finished.
+if [ -c /dev/full ]; then
+  expect_exit 3 sh -c '"$PROGRAM" scene --csv > /dev/full'
+  expect_text err 'the output is incomplete'
+fi
+
 expect_exit 0 "$PROGRAM" --help
 expect_text out usage
