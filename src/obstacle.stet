@@ -55,6 +55,18 @@ fn find(scene: Scene, max_frames: Whole) -> Obstacle {
     return :out_of_order(nearer, farther)
   }
 
+  // One cycle of the walk is a loop for a scene that has nothing else.
+  prove every length in 1..=max_frames {
+    if walk_fits(scene.walk, length, length) {
+      is_workable(first_parts(scene, 0), Plan {
+        frames: length,
+        walk_frames: length,
+        scrolls: [],
+        cycle_frames: [],
+      })
+    }
+  }
+
   // This starts from the walk alone, and adds the scene's parts until one of them doesn't fit.
   var frames = shortest_length(first_parts(scene, 0), max_frames) else return :long_walk
   for part in 0..scene.layers.size + scene.cycles.size {

@@ -70,7 +70,6 @@ pub fn slowest(widths: WholeLeeway, least: Natural) -> Scroll {
   // Wider artwork only helps if it takes fewer repeats, so this skips to the next width that does.
   while repeats > 1 and best.distance() > least {
     invariant (repeats - 1) * widths.low < least
-    invariant best.travel() < least + widths.low
     invariant every other: Scroll {
       if widths.allows(other.width) and other.travel() >= least and other.repeats >= repeats {
         best.travel() <= other.travel()

@@ -36,15 +36,10 @@ proof fn a_lead_is_gained_in_each_walk(
   spec slowest = rate_of(farther, walk).low
   spec near_reach = fastest.numerator * moves_of(nearer, walk, length)
   spec far_reach = slowest.numerator * moves_of(farther, walk, length)
-  prove frames == plays * length
   prove near.travel() * fastest.denominator <= near_reach * plays
   prove far_reach * plays <= far.travel() * slowest.denominator
-  prove far_reach * plays * fastest.denominator
-    <= far.travel() * slowest.denominator * fastest.denominator
   prove near.travel() * fastest.denominator * slowest.denominator
     <= near_reach * plays * slowest.denominator
-  prove far.travel() * slowest.denominator * fastest.denominator
-    < near.travel() * slowest.denominator * fastest.denominator
   prove far_reach * fastest.denominator * plays < near_reach * slowest.denominator * plays
 }
 
