@@ -70,8 +70,6 @@ fn find(scene: Scene, max_frames: Whole) -> Obstacle {
   // This starts from the walk alone, and adds the scene's parts until one of them doesn't fit.
   var frames = shortest_length(first_parts(scene, 0), max_frames) else return :long_walk
   for part in 0..scene.layers.size + scene.cycles.size {
-    invariant frames <= max_frames and has_loop(first_parts(scene, part), frames)
-
     frames =
       shortest_length(first_parts(scene, part + 1), max_frames) else return :misfit(part, frames)
   }

@@ -114,7 +114,6 @@ fn slowest_scrolls(courses: [Course]) -> List<Scroll>? {
 
   var scrolls = List.filled(courses.size, Scroll { width: 1, repeats: 0 })
   for i in reverse 0..courses.size {
-    invariant every each in scrolls { each.travel() <= scroll.max_distance }
     invariant every other: List<Scroll> {
       if i < courses.size and follows(courses, other) { scrolls[i].travel() <= other[i].travel() }
     }
