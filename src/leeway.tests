@@ -81,3 +81,12 @@ test "a whole value's range is rounded inward at both ends" {
     == WholeLeeway { low: 22, wanted: 24, high: 26 }
   expect read_whole("24 ~ 12.5%") == WholeLeeway { low: 21, wanted: 24, high: 27 }
 }
+
+test "a bend with a sign isn't taken to go both ways" {
+  expect read_whole(each("1000 ~ +5%", "1000 ~ +50")) fails :bad_bend
+  expect read(each("2 ~ +1..+3", "2 ~ 1 .. +3", "2 ~ -0%")) fails :bad_bend
+}
+
+test "a range's third dot isn't taken for a decimal point" {
+  expect read(each("0.1 ~ 0.05...1", "2 ~ 1...3")) fails :bad_bend
+}
