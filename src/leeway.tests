@@ -90,3 +90,40 @@ test "a bend with a sign isn't taken to go both ways" {
 test "a range's third dot isn't taken for a decimal point" {
   expect read(each("0.1 ~ 0.05...1", "2 ~ 1...3")) fails :bad_bend
 }
+
+// Each run of digits becomes an n, so "2.25%" has the shape "n.n%".
+fn shape_of(bend: Str) -> Text {
+  var shape = ""
+  for c in bend.chars {
+    if not c.is_digit() { shape.push_char(c) } else if not shape.ends_with("n") { shape += "n" }
+  }
+
+  shape
+}
+
+// An amount, a percentage, or two ends with just two dots between them.
+fn meaningful_shapes() -> List<Text> {
+  var shapes: List<Text> = ["n", "n.n", ".n", "n.", "n/n", "n%", "n.n%", ".n%", "n.%"]
+  for low in ["n", "n.n", ".n", "n/n"] {
+    for high in ["n", "n.n", "n.", "n/n"] { shapes.push("{low}..{high}") }
+  }
+
+  shapes
+}
+
+// The claims read a bend's numbers just as the code does, so they can't say how one may be spelled.
+test "of all short bends, only those that have a meaning are accepted" {
+  pieces: List<Text> = ["9", "0.2", "1/3", ".", "..", "/", "%", "+", "-"]
+  var bends: List<Text> = [""], accepted = Set<Text>()
+  for _ in 0..5 {
+    bends = bends.flat_map(bend => pieces.map(piece => bend + piece))
+    for bend in bends {
+      for wanted in ["0.3", "1", "10"] {
+        _ = read("{wanted} ~ {bend}") catch _ { continue }
+        accepted.add(shape_of(bend))
+      }
+    }
+  }
+
+  expect accepted.keys().sorted() == meaningful_shapes().sorted()
+}
