@@ -14,7 +14,7 @@ pub data WholeLeeway { low: Whole, wanted: Whole, high: Whole } where low <= wan
 pub table Problem | message: Str {
   not_a_number    | "has to be a number up to 1,000,000, such as 12, 2.5 or 10/3, with at most 6 decimals"
   not_whole       | "has to be a whole number from 1 to 1,000,000"
-  bad_bend        | "needs a bend such as ~ 5%, ~ 2.25%, ~ 6 or ~ 114..126"
+  bad_bend        | "needs a bend with no sign, such as ~ 5%, ~ 2.25%, ~ 6 or, for one way only, ~ 120..126"
   outside_range   | "has to be inside the range that follows its ~"
   bends_to_zero   | "has to stay above 0 when it bends"
   bends_too_high  | "can't bend past 1,000,000"
@@ -137,10 +137,12 @@ fn around(wanted: Fraction, bend: Str?) -> Leeway {
 fn read_ends(wanted: Fraction, bend: Str) -> (Fraction, Fraction) {
   claim if succeeds { are_written_ends(result.0, result.1, wanted, bend) }
 
+  // "+5%" looks as if it only goes one way, and "0.2...9" could end at 9 or at .9.
+  if bend.has('+') or bend.has('-') or bend.contains("...") { fail Problem.bad_bend }
+
   if bend.cut_text("..") is (low, some(high)) { return (read_amount(low), read_amount(high)) }
   if bend.strip_suffix("%") is some(digits) {
     percent = Percent.read(digits.trim()) else fail Problem.bad_bend
-    if percent < 0 { fail Problem.bad_bend }
     if percent >= 100 { fail Problem.bends_to_zero }
     return either_side(
       wanted.numerator * hundred_percent,
