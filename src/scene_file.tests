@@ -65,3 +65,9 @@ test "a damaged scene is read or refused, without a panic" (position: u16, new_b
   if new_byte is some(byte) { input[index] = byte } else { input.truncate(index) }
   _ = complaint(input.utf8_lossy())
 }
+
+test "a comment ends at a lone carriage return" {
+  scene =
+    parse("walk: frames 2, stride 1\nground: width 2 # gravel\rlayer hills: width 9, speed 0\n")
+  expect scene.layers.map(layer => layer.name) == ["ground", "hills"]
+}
