@@ -71,3 +71,15 @@ test "a comment ends at a lone carriage return" {
     parse("walk: frames 2, stride 1\nground: width 2 # gravel\rlayer hills: width 9, speed 0\n")
   expect scene.layers.map(layer => layer.name) == ["ground", "hills"]
 }
+
+// Unicode says that a line has to break at each of these.
+const endings: List<Text> = ["\n", "\r\n", "\r", "\u{b}", "\u{c}", "\u{85}", "\u{2028}", "\u{2029}"]
+
+test "a scene means the same however its lines end, in any mixture" {
+  mixture = [endings[each(0..endings.size)], endings[each(0..endings.size)]]
+  remark = each(" ", " # a note")
+  var text = ""
+  for index, line in example.lines() { text += "{line}{remark}{mixture[index % 2]}" }
+  expect parse(text) == parse(example)
+  expect complaint("{text}oops").starts_with("{example.lines().size + 1}: expected a colon")
+}
