@@ -24,6 +24,7 @@
 - No value may bend to 0. A still layer has a locked speed of 0, and only the farthest can be still, by rule 4.
 - A walk has at least 2 frames.
 - Names have to differ, ignoring case, and can't be `frame`, `step` or `walk`, which are the sheet's own columns. They can't hold `:` or `#`.
+- A line, and so a comment, ends at LF, CR LF, a lone CR or any other of Unicode's line breaks.
 - A number has at most 6 decimals, and a percentage at most 2. More are refused, not rounded.
 - A `--pick` past `--loops` lengthens the list.
 - In CSV, a name that a spreadsheet would run as a formula gets a `'` before it.

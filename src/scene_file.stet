@@ -19,12 +19,16 @@ const default_steps = 2
 // The position sheet has columns of its own with these names.
 const reserved_names: List<Text> = ["frame", "step", "walk"]
 
+// An editor may break a line at any of these, so a comment mustn't run on past one. CR LF comes
+// before CR, to count as one.
+const line_endings: List<Text> = ["\r\n", "\r", "\u{b}", "\u{c}", "\u{85}", "\u{2028}", "\u{2029}"]
+
 pub fn parse(text: Str) -> Scene {
   // The promise that the feet don't slide is about this one layer.
   claim if succeeds { result.layers.count(layer => layer.pace is :ground) == 1 }
 
   var draft = Draft {}
-  for index, line in text.lines() {
+  for index, line in with_line_feeds(text).lines() {
     invariant draft.layers.count(layer => layer.pace is :ground) <= 1
 
     (content, _) = line.cut('#')
@@ -44,6 +48,12 @@ pub fn parse(text: Str) -> Scene {
     layers: draft.layers,
     cycles: draft.cycles,
   }
+}
+
+fn with_line_feeds(text: Str) -> Text {
+  var unified: Text = text
+  for ending in line_endings { unified = unified.replace(ending, "\n") }
+  unified
 }
 
 // The lines that have been read so far.
