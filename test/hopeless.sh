@@ -22,5 +22,30 @@ expect_reason() {
   fi
 }
 
-{ echo 'layer fence: width 700, speed 1.4 ~ 10%'; deep_scene '~ 10%'; } |
-  expect_reason 'path is listed behind fence'
+# Each kind of obstacle, in front of the deep scene or behind it, with speeds that bend or don't.
+for bend in '~ 10%' ''; do
+  { echo 'layer fence: width 700, speed 1.4 ~ 10%'; deep_scene "$bend"; } |
+    expect_reason 'path is listed behind fence'
+  { deep_scene "$bend"; echo 'layer clouds: width 700, speed 3 ~ 10%'; } |
+    expect_reason 'clouds is listed behind strip30'
+  { echo 'layer fence: width 100003, speed 250.01'; deep_scene "$bend"; } |
+    expect_reason "but fence can't join in"
+  { deep_scene "$bend"; echo 'layer clouds: width 100003, speed 0.01'; } |
+    expect_reason "but clouds can't join in"
+  { deep_scene "$bend"; echo 'cycle tide: frames 999983'; } |
+    expect_reason "but tide can't join in"
+
+  # The ground fits behind the fence or in front of the hedge, but no timing does for both.
+  {
+    echo 'layer fence: width 1 ~ 1..9, speed 90'
+    deep_scene "$bend" | sed '2a\
+layer hedge: width 1 ~ 1..9, speed 85'
+  } | expect_reason "but hedge can't join in"
+
+  # The first layer makes the loop long, so each part that's added takes a long search.
+  {
+    echo 'layer fence: width 3841, speed 250.01'
+    deep_scene "$bend"
+    echo 'layer clouds: width 1921, speed 0.1'
+  } | expect_reason "but clouds can't join in"
+done
