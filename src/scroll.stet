@@ -54,13 +54,29 @@ pub proof fn distances_between_are_allowed(course: Course, scroll: Scroll) {
     == (course.least_distance() <= scroll.travel() <= course.most_distance())
 }
 
-// Returns the scroll that moves least, among those that move at least `least`.
-pub fn slowest(widths: WholeLeeway, least: Natural) -> Scroll {
+// Roughly how many ways there are to fit the layer: a choice of widths, or of repeats if that's
+// fewer.
+pub fn Course.choices(self) -> Int {
+  min(@width.high - @width.low, @most_distance() / @width.low - @least_distance() / @width.high)
+}
+
+// Whether the layer would fit the loop if it were the only one.
+pub fn Course.is_possible(self) -> Bool {
+  claim result or every other: Scroll { not @allows(other) }
+
+  least = @least_distance()
+  most = @most_distance()
+  least <= most and slowest(@width, least, slow_enough: most).distance() <= most
+}
+
+// Returns the scroll that moves least, among those that move at least `least`. It stops early if it
+// finds one that moves no further than `slow_enough`.
+pub fn slowest(widths: WholeLeeway, least: Natural, slow_enough: Natural = 0) -> Scroll {
   proved require least <= max_distance + 1
   claim never panics
   claim result.travel() < least + widths.low
   claim widths.allows(result.width) and result.travel() >= least
-  claim every other: Scroll {
+  claim result.travel() <= slow_enough or every other: Scroll {
     if widths.allows(other.width) and other.travel() >= least { result.travel() <= other.travel() }
   }
 
@@ -68,7 +84,7 @@ pub fn slowest(widths: WholeLeeway, least: Natural) -> Scroll {
   var repeats = best.repeats
 
   // Wider artwork only helps if it takes fewer repeats, so this skips to the next width that does.
-  while repeats > 1 and best.distance() > least {
+  while repeats > 1 and best.distance() > max(least, slow_enough) {
     invariant (repeats - 1) * widths.low < least
     invariant every other: Scroll {
       if widths.allows(other.width) and other.travel() >= least and other.repeats >= repeats {

@@ -31,3 +31,9 @@ test "a tie goes to the narrower artwork, and then to the slower speed" {
 test "a still layer keeps its width" {
   expect course("100 ~ 10", "0", 24).best() == Scroll { width: 100, repeats: 0 }
 }
+
+test "a layer is possible if any of its widths fits, even the last" {
+  expect course("100 ~ 3", "103/24", 24).is_possible()
+  expect not course("100 ~ 2", "103/24", 24).is_possible()
+  expect not course("1", "1/48", 24).is_possible()
+}

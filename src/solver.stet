@@ -56,10 +56,12 @@ fn plan_for(scene: Scene, frames: Whole) -> Plan? {
 
     if walk_frames % scene.walk.steps != 0 { continue }
     steps = frames / walk_frames * scene.walk.steps
+    cycle_frames = try fit_cycles(scene.cycles, frames)
     courses = scene.layers.map(layer => course_of(layer, scene.walk, frames, steps))
 
+    // Finding the slowest scrolls can mean trying every width of every layer, so that comes last.
+    if not (may_be_in_order(courses) and each_is_possible(courses)) { continue }
     slowest = slowest_scrolls(courses) else continue
-    cycle_frames = try fit_cycles(scene.cycles, frames)
     return Plan { frames, walk_frames, scrolls: closest_scrolls(courses, slowest), cycle_frames }
   }
 
@@ -102,6 +104,32 @@ spec fn follows(courses: [Course], scrolls: [Scroll]) -> Bool {
   scrolls.size == courses.size
     and farther_is_slower(scrolls)
     and every i in 0..courses.size { courses[i].allows(scrolls[i]) }
+}
+
+// Whether each layer could outrun the one behind if artwork came in any width.
+fn may_be_in_order(courses: [Course]) -> Bool {
+  claim result or every other: List<Scroll> { not follows(courses, other) }
+
+  var least = -1
+  for i in reverse 0..courses.size {
+    invariant every other: List<Scroll> {
+      if follows(courses, other) {
+        least <= if i < courses.size { other[i].travel() } else { -1 }
+      }
+    }
+
+    least = max(courses[i].least_distance(), least + 1)
+    if least > courses[i].most_distance() { return false }
+  }
+
+  true
+}
+
+// A layer with few choices is the quickest to try, and the likeliest to fail.
+fn each_is_possible(courses: [Course]) -> Bool {
+  claim result or every other: List<Scroll> { not follows(courses, other) }
+
+  courses.sorted_by(course => course.choices()).all(course => course.is_possible())
 }
 
 // Works from the horizon forward, and moves each layer as little as it can while it outruns the

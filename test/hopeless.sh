@@ -32,6 +32,8 @@ for bend in '~ 10%' ''; do
     expect_reason "but fence can't join in"
   { deep_scene "$bend"; echo 'layer clouds: width 100003, speed 0.01'; } |
     expect_reason "but clouds can't join in"
+  { deep_scene "$bend"; echo 'layer panorama: width 900000 ~ 5%, speed 1/2'; } |
+    expect_reason "but panorama can't join in"
   { deep_scene "$bend"; echo 'cycle tide: frames 999983'; } |
     expect_reason "but tide can't join in"
 
