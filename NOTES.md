@@ -1,14 +1,7 @@
 # Notes
 
 ## Open questions about the spec
-- **Is a stride one step or two?** The spec says "one stride per step", so it's the distance from one footfall to the next. A walk cycle has two steps unless the scene says otherwise.
-- **May a step end between two frames?** We assume not, since the sheet couldn't then show one stride per step. A two-step walk that's locked at 25 frames is refused.
-- **Which values have to be whole?** We assume widths and frame counts. Speeds, strides and positions may be fractions of a pixel.
-- **How large may a number be?** The spec sets no limit. The arithmetic is exact, and a speed times a loop length times a frame number has to fit in 64 bits, so each number and each loop's length is at most 1,000,000.
-- **May a layer move half its width or more in one frame?** We allow it, with no warning, though it then seems to stand still or go backward. A fence of `width 16, speed 15.7 ~ 10%` is given a speed of 16, and its position is 0 on every frame. The alternative is to warn, or to refuse such speeds.
-- **Should a nearer layer change speed to spare a farther one's artwork?** We assume not: the nearest chooses first. In a 24-frame loop, `width 24, speed 5 ~ 2` keeps its 5, so `width 120 ~ 10%, speed 5 ~ 10%` behind it is resized to 119, though a 6 in front would have saved that. The alternative is to look for the fewest artwork changes first.
-- **Should `--csv` mention resizing?** It prints the sheet alone, and that only loops once the artwork is changed as the report says. The alternative is to list those changes on standard error.
-- **Should the no-loop message suggest a higher `--max-frames`?** It names the limit, but only advises bending a value, even when a longer loop exists.
+None.
 
 ## Rules that must always hold
 1. Every layer and every drawing cycle is exactly back at its start when the loop ends.
@@ -17,10 +10,18 @@
 4. A farther layer never moves as fast as a nearer one.
 5. A value that I locked never changes, and no other bends further than I allowed.
 6. No workable loop is shorter than the first one I'm shown, and I'm told that there's none only if there's none.
+7. Whichever way I print a loop, I'm told of every change to my artwork that it needs.
+8. I'm warned of just those layers that move half their width or more in a frame.
+9. If I'm told a `--max-frames` to try, it finds a loop, and no lower one does.
 
 ## Other rules
+- A stride is one step: the distance from one footfall to the next.
+- A step takes whole frames, so a two-step walk that's locked at 25 frames is refused.
+- Widths and frame counts are whole. Speeds, strides and positions may be fractions of a pixel.
+- Numbers stop at 1,000,000, and so does a loop's length.
 - One loop is listed for each length. A length is left out if its best fit is just a shorter loop played several times, so a fully locked scene has at most one.
 - Among fits of one length, the walk's timing stays as close as it can. Then each layer chooses, nearest first, leaving room for those behind it.
+- The nearest layer chooses first even where that costs a farther one a resize. In a 24-frame loop, `width 24, speed 5 ~ 2` keeps its 5, so `width 120 ~ 10%, speed 5 ~ 10%` behind it is resized to 119, though a 6 in front would have saved that.
 - A layer's artwork is resized only if no allowed speed fits behind the nearer layers' choices, and then by as few pixels as it can be.
 - The ground is the other way round: it's resized before the stride bends, since a new stride means redrawing the walk.
 - Ties go to fewer frames, narrower artwork and then the slower speed.
@@ -31,4 +32,7 @@
 - A line, and so a comment, ends at LF, CR LF, a lone CR or any other of Unicode's line breaks.
 - A number has at most 6 decimals, and a percentage at most 2. More are refused, not rounded. A speed, a stride or a bend may also be written like `.5` or `1e3`.
 - A `--pick` past `--loops` lengthens the list.
+- With `--csv`, the picked loop's artwork changes and then its warnings go to standard error. They're printed before the sheet, so a sheet that's cut short doesn't lose them.
+- A warning goes by the layer's exact solved speed and its width after any resizing. The ground can get one, and exactly half counts. It doesn't affect which loops are listed or chosen.
+- When no loop fits in `--max-frames`, the search looks on to 100 times that limit, inclusive, and never past 1,000,000. It names the shortest loop that it finds there, whatever `--pick` says.
 - In CSV, a name that a spreadsheet would run as a formula gets a `'` before it.
