@@ -59,6 +59,11 @@ fn run(options: Options) {
     "there's no loop {options.pick}: the search found {plans.size.with_noun("loop")} within {limit}"
   )
 
+  // These come first, since a reader that stops partway through the sheet ends the program.
+  if options.csv {
+    for note in report.artwork_tasks(scene, picked) { tell(note) }
+  }
+
   io.with_stdout(print => {
     if options.csv { return sheet.write_csv(scene, picked, print) }
     print("{report.overview(scene, plans)}\n{report.details(scene, picked, options.pick)}")
@@ -71,8 +76,12 @@ fn run(options: Options) {
   }
 }
 
+// Prints one line on standard error.
+fn tell(message: Str) { Log.line("cleanloop: {system.unquoted_line(message)}") }
+
 fn report_error(exit_code: u8, message: Str) -> u8 {
-  io.report(exit_code, "cleanloop: {system.unquoted_line(message)}")
+  tell(message)
+  exit_code
 }
 
 fn main() -> u8 {

@@ -17,8 +17,10 @@ fn with_tool(commands: fn()) {
   scenarios.run(main, autostart: false, files: [("tiny", tiny)], commands)
 }
 
+fn told(messages: [Text]) -> Text { messages.map(message => "cleanloop: {message}\n").join("") }
+
 fn refusal(exit_code: u8, message: Str) -> CommandResult {
-  CommandResult { exit_code, stderr: "cleanloop: {message}\n" }
+  CommandResult { exit_code, stderr: told([message]) }
 }
 
 test "the whole report for a small scene" with scenarios {
@@ -73,6 +75,44 @@ test "the sheet alone, as CSV" with scenarios {
   })
 }
 
+test "a CSV sheet's artwork changes go to standard error" with scenarios {
+  with_tool(() => {
+    expect run_command("- --csv", input: "walk: frames 4, stride 20\nground path: width 42 ~ 2\n")
+      == CommandResult {
+        stdout: "frame,step,walk,path\n1,1,1,0.000\n2,1,2,10.000\n3,2,3,20.000\n4,2,4,30.000\n",
+        stderr: told(["Resize path from 42 to 40 px (-4.76%)."]),
+      }
+
+    // A name isn't quoted or cut short, as it might be in a log.
+    name = "Zoë's \"long\" path ".repeat(99).trim()
+    scene = "walk: frames 4, stride 20\nground {name}: width 42 ~ 2"
+    expect run_command("- --csv", input: scene).stderr
+      == told(["Resize {name} from 42 to 40 px (-4.76%)."])
+  })
+}
+
+test "those changes are the picked loop's" with scenarios {
+  scene = "walk: frames 4, stride 20\nground path: width 40\ncycle bird: frames 7 ~ 4..8\n"
+  positions = """
+    frame,step,walk,bird,path
+    1,1,1,1,0.000
+    2,1,2,2,10.000
+    3,2,3,3,20.000
+    4,2,4,4,30.000
+    5,3,1,5,0.000
+    6,3,2,6,10.000
+    7,4,3,7,20.000
+    8,4,4,8,30.000
+
+    """
+  with_tool(() => {
+    expect run_command("- --csv --pick 2", input: scene) == CommandResult {
+      stdout: positions,
+      stderr: told(["Retime bird from 7 to 8 frames (+14.29%)."]),
+    }
+  })
+}
+
 // Runs the command on the scene, with some of its loops listed and one of them picked.
 fn expect_printout(world: World, loops: [model.Answer], edit rng: random.Rng) {
   count = 1 + rng.below(4)
@@ -82,8 +122,10 @@ fn expect_printout(world: World, loops: [model.Answer], edit rng: random.Rng) {
   expect (printed.exit_code, printed.stderr) == (0, "")
   printout.expect_report(world, loops.first_items(max(count, pick)), pick, printed.stdout)
 
-  csv = run_command("{options} --csv", input: world.written()).stdout
-  expect csv.replace(`"`, "").lines().map(line => copy line)
+  csv = run_command("{options} --csv", input: world.written())
+  expect csv.exit_code == 0
+  printout.expect_csv_notes(world, loops[pick - 1], csv.stderr)
+  expect csv.stdout.replace(`"`, "").lines().map(line => copy line)
     == printout.sheet_lines(world, loops[pick - 1]).map(line => line.replace(" ", ","))
 }
 

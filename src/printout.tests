@@ -140,10 +140,11 @@ fn cycle_lines(world: World, answer: Answer) -> List<Text> {
   lines
 }
 
-fn expect_tasks(world: World, answer: Answer, lines: [Text]) {
+// `if_unchanged` is what's said when no artwork changes.
+fn expect_tasks(world: World, answer: Answer, lines: [Text], if_unchanged: [Text]) {
   tasks = bends_in(world, answer).filter(each => each.task() is not none)
   if tasks.is_empty() {
-    expect lines == ["No artwork needs to change."]
+    expect lines == if_unchanged
     return
   }
 
@@ -154,6 +155,11 @@ fn expect_tasks(world: World, answer: Answer, lines: [Text]) {
     expect sentence == "{verb} {task.name} from {task.wanted} to {task.actual} {units}"
     expect percent?.strip_suffix(").") is some(shown) and task.is_shown_as(shown)
   }
+}
+
+pub fn expect_csv_notes(world: World, answer: Answer, stderr: Str) {
+  expect stderr.lines().all(line => line.starts_with("cleanloop: "))
+  expect_tasks(world, answer, stderr.lines().map(line => copy line.trim_prefix("cleanloop: ")), [])
 }
 
 // Plays the loop a frame at a time, where the program works each row out from its number.
@@ -206,7 +212,7 @@ pub fn expect_report(world: World, listed: [Answer], pick: Int, output: Str) {
   expect parts[1] == ["Loop {pick}: {length}, {steps} of {stride_in(world, answer)} px"]
   expect parts[2] == layer_lines(world, answer)
   expect parts[3] == cycle_lines(world, answer)
-  expect_tasks(world, answer, parts[4])
+  expect_tasks(world, answer, parts[4], ["No artwork needs to change."])
   expect parts[6] == sheet_lines(world, answer)
   expect parts[7]
     == ["Export frames 1 to {answer.frames}. Frame {answer.frames + 1} would be frame 1 again."]

@@ -52,7 +52,9 @@ pub fn details(scene: Scene, plan: Plan, number: Int) -> Text {
     + "{plan.steps(scene.walk).with_noun("step")} of {plan.stride(scene)} px\n"
   layers = unicode.format_table(layer_rows(scene, plan), [:left, :right, :right, :right])
   cycles = unicode.format_table(cycle_rows(scene, plan), [:left, :right, :right])
-  [heading, layers, cycles, artwork_tasks(scene, plan)].join("\n")
+  var notes = artwork_tasks(scene, plan)
+  if notes.is_empty() { notes.push("No artwork needs to change.") }
+  [heading, layers, cycles, notes.join("\n") + "\n"].join("\n")
 }
 
 fn layer_rows(scene: Scene, plan: Plan) -> List<List<Text>> {
@@ -110,15 +112,14 @@ fn cycle_rows(scene: Scene, plan: Plan) -> List<List<Text>> {
   rows
 }
 
-fn artwork_tasks(scene: Scene, plan: Plan) -> Text {
-  var text = ""
-  for change in changes(scene, plan) {
-    task = change.quantity.task else continue
-    text += "{task} {change.name} from {change.wanted} to {change.actual} {change.quantity.unit}"
-    text += " ({change.percent_text()}).\n"
-  }
+// A sentence for each change that the loop needs to her artwork.
+pub fn artwork_tasks(scene: Scene, plan: Plan) -> List<Text> {
+  changes(scene, plan).filter_map(change => change.task_text())
+}
 
-  if text.is_empty() { "No artwork needs to change.\n" } else { text }
+fn Change.task_text(self) -> Text? {
+  task = try @quantity.task
+  "{task} {@name} from {@wanted} to {@actual} {@quantity.unit} ({@percent_text()})."
 }
 
 // Whether the value is either unchanged or in the list.

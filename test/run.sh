@@ -26,6 +26,12 @@ expect_exit 0 "$PROGRAM" scene
 expect_text out 'Loop 1: 96 frames'
 expect_text out 'Resize path from 1000 to 960 px (-4%).'
 
+# She's told of the resizing even if the sheet's reader stops early.
+echo 'cycle tide: frames 997' | cat scene - > long
+"$PROGRAM" long --csv 2> err | head -n 1 > out
+expect_text out 'frame,step,walk,tide,path'
+expect_text err 'cleanloop: Resize path from 1000 to'
+
 expect_exit 1 "$PROGRAM" scene --max-frames 95
 expect_text err 'no loop fits in 95 frames'
 
@@ -36,6 +42,10 @@ expect_text err 'no such file or folder'
 if [ -c /dev/full ]; then
   expect_exit 3 sh -c '"$PROGRAM" scene --csv > /dev/full'
   expect_text err 'the output is incomplete'
+
+  # The sheet doesn't depend on standard error.
+  expect_exit 0 sh -c '"$PROGRAM" scene --csv 2> /dev/full'
+  expect_text out '96,8,24,950.000'
 fi
 
 expect_exit 0 "$PROGRAM" --help
