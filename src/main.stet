@@ -61,7 +61,7 @@ fn run(options: Options) {
 
   // These come first, since a reader that stops partway through the sheet ends the program.
   if options.csv {
-    for note in report.artwork_tasks(scene, picked) { tell(note) }
+    for note in report.artwork_tasks(scene, picked) + report.warnings(scene, picked) { tell(note) }
   }
 
   io.with_stdout(print => {

@@ -157,9 +157,26 @@ fn expect_tasks(world: World, answer: Answer, lines: [Text], if_unchanged: [Text
   }
 }
 
+// The warnings come last, after the tasks.
+fn expect_notes(world: World, answer: Answer, lines: [Text], if_unchanged: [Text]) {
+  var warnings = List<Text>()
+  for i, strip in world.strips {
+    if 2 * distance(answer, i) >= answer.fits[i].width * answer.frames {
+      warnings.push(warning(strip.name))
+    }
+  }
+
+  expect lines.last_items(warnings.size) == warnings
+  expect_tasks(world, answer, lines[..lines.size - warnings.size], if_unchanged)
+}
+
+pub fn warning(name: Str) -> Text {
+  "Warning: {name} moves half its width or more in a frame, so it may seem to stand still or go backward."
+}
+
 pub fn expect_csv_notes(world: World, answer: Answer, stderr: Str) {
   expect stderr.lines().all(line => line.starts_with("cleanloop: "))
-  expect_tasks(world, answer, stderr.lines().map(line => copy line.trim_prefix("cleanloop: ")), [])
+  expect_notes(world, answer, stderr.lines().map(line => copy line.trim_prefix("cleanloop: ")), [])
 }
 
 // Plays the loop a frame at a time, where the program works each row out from its number.
@@ -212,7 +229,7 @@ pub fn expect_report(world: World, listed: [Answer], pick: Int, output: Str) {
   expect parts[1] == ["Loop {pick}: {length}, {steps} of {stride_in(world, answer)} px"]
   expect parts[2] == layer_lines(world, answer)
   expect parts[3] == cycle_lines(world, answer)
-  expect_tasks(world, answer, parts[4], ["No artwork needs to change."])
+  expect_notes(world, answer, parts[4], ["No artwork needs to change."])
   expect parts[6] == sheet_lines(world, answer)
   expect parts[7]
     == ["Export frames 1 to {answer.frames}. Frame {answer.frames + 1} would be frame 1 again."]

@@ -54,6 +54,7 @@ pub fn details(scene: Scene, plan: Plan, number: Int) -> Text {
   cycles = unicode.format_table(cycle_rows(scene, plan), [:left, :right, :right])
   var notes = artwork_tasks(scene, plan)
   if notes.is_empty() { notes.push("No artwork needs to change.") }
+  notes += warnings(scene, plan)
   [heading, layers, cycles, notes.join("\n") + "\n"].join("\n")
 }
 
@@ -120,6 +121,21 @@ pub fn artwork_tasks(scene: Scene, plan: Plan) -> List<Text> {
 fn Change.task_text(self) -> Text? {
   task = try @quantity.task
   "{task} {@name} from {@wanted} to {@actual} {@quantity.unit} ({@percent_text()})."
+}
+
+// A sentence for each layer that won't look as fast as it is, nearest first.
+pub fn warnings(scene: Scene, plan: Plan) -> List<Text> {
+  var found = List<Text>()
+  for i, layer in scene.layers {
+    half_width = Fraction(plan.scrolls[i].width, 2)
+    if not plan.speed(i).is_below(half_width) { found.push(warning_about(layer.name)) }
+  }
+
+  found
+}
+
+fn warning_about(name: Str) -> Text {
+  "Warning: {name} moves half its width or more in a frame, so it may seem to stand still or go backward."
 }
 
 // Whether the value is either unchanged or in the list.
