@@ -31,8 +31,12 @@ data Options {
 
 Options is cli.Cli { scene as "SCENE" }
 
-// Each case holds the message for the user.
-type Failure = no_loop(Text) | bad_input(Text) | lost_output(Text)
+// Each case holds the message for the user. `shortest` is the length of a loop past her limit.
+type Failure =
+  | no_loop(Text)
+  | limit_too_low(Text, shortest: Whole)
+  | bad_input(Text)
+  | lost_output(Text)
 
 fn read_scene(file: cli.FileOrDash) -> Scene {
   bytes = (io.reader_or_stdin(file.path()).read_all()) catch e {
@@ -52,7 +56,9 @@ fn run(options: Options) {
   plans = solver.shortest_loops(scene, options.max_frames, max(options.loops, options.pick))
   limit = options.max_frames.with_noun("frame")
   if plans.is_empty() {
-    fail Failure.no_loop("no loop fits in {limit}: {obstacle.explain(scene, options.max_frames)}")
+    message = "no loop fits in {limit}: {obstacle.explain(scene, options.max_frames)}"
+    shortest = solver.shortest_past(scene, options.max_frames) else fail Failure.no_loop(message)
+    fail Failure.limit_too_low(message, shortest)
   }
 
   picked = plans.get(options.pick - 1) else fail Failure.no_loop(
@@ -89,6 +95,13 @@ fn main() -> u8 {
   run(options) catch failure {
     return match failure {
       :no_loop(message) => report_error(1, message)
+      :limit_too_low(message, frames) => {
+        tell(message)
+        report_error(
+          1,
+          "the shortest loop has {frames} frames, so --max-frames {frames} would find it",
+        )
+      }
       :bad_input(message) => report_error(2, message)
       :lost_output(message) => report_error(3, message)
     }

@@ -68,6 +68,36 @@ pub fn answers(world: World) -> List<Answer> {
   found
 }
 
+// Whether the strips fit in order when each goes as far as it can, nearest first.
+fn has_room(world: World, frames: Int, steps: Int) -> Bool {
+  var nearer_distance = Int.max_value()
+  for at, strip in world.strips {
+    times = if at == world.ground { steps } else { frames }
+    most = min(strip.rate.high * times / unit, nearer_distance - 1)
+    if most < 0 { return false }
+    nearer_distance =
+      strip.width.wholes().map(width => most / width * width).max() else return false
+    if nearer_distance * unit < strip.rate.low * times { return false }
+  }
+
+  true
+}
+
+// Trying every fit is too slow for the lengths past a scene's limit, so this only asks whether
+// there's one. `compare` checks it against `answers`.
+pub fn shortest_length(world: World, longest: Int) -> Int? {
+  walks = world.walk.wholes().filter(walk => walk % world.steps == 0)
+  for frames in 1..=longest {
+    fits =
+      walks.any(walk => frames % walk == 0 and has_room(world, frames, frames / walk * world.steps))
+    if fits and world.flipbooks.all(book => not divisors(book.frames, frames).is_empty()) {
+      return frames
+    }
+  }
+
+  none
+}
+
 // How far a strip moves in one walk of this length, at this rate.
 fn reach(world: World, at: Int, rate: Int, walk: Int) -> Int {
   rate * if at == world.ground { world.steps } else { walk }
@@ -124,6 +154,7 @@ fn compare(seed: u64, scale: Scale, count: Int) -> List<Answer> {
     text = world.written()
     expected = answers(world)
     expect (text, solved(text, world.longest)) == (text, expected)
+    expect shortest_length(world, world.longest) == expected.first()?.frames
     if expected.first() is some(first) { shortest.push(first) }
   }
 

@@ -1,9 +1,12 @@
 // Tries each loop length in turn, shortest first.
-import ./numbers { Whole }
+import ./numbers { Whole, max_number }
 import ./plan { Plan }
 import ./rules { cycles_fit, farther_is_slower, is_workable, layer_fits, layers_fit }
 import ./scene { Cycle, Layer, Scene, Walk }
 import ./scroll { Course, Scroll }
+
+// When no loop fits in the limit, the search looks on to this many times that limit.
+const look_ahead = 100
 
 // Returns up to `count` loops, each of a different length.
 pub fn shortest_loops(scene: Scene, max_frames: Whole, count: Whole) -> List<Plan> {
@@ -35,6 +38,15 @@ pub fn shortest_loops(scene: Scene, max_frames: Whole, count: Whole) -> List<Pla
   }
 
   plans
+}
+
+// Carries on from a search that found nothing, and returns the shortest loop's length.
+pub fn shortest_past(scene: Scene, max_frames: Whole) -> Whole? {
+  for frames in max_frames + 1..min(max_frames * look_ahead, max_number) + 1 {
+    if plan_for(scene, frames) is not none { return frames }
+  }
+
+  none
 }
 
 // Returns a loop of exactly this length, with the walk's timing as close as it can be.

@@ -12,12 +12,15 @@ deep_scene() {
   done
 }
 
-# Reads a scene, and expects it to be turned down in time, for the reason in $1.
+# Reads a scene, and expects it to be turned down in time, for the reason in $1. Any other arguments
+# are options.
 expect_reason() {
+  reason=$1
+  shift
   code=0
-  timeout 20 "$PROGRAM" - 2> err || code=$?
-  if [ "$code" != 1 ] || ! grep -qF -- "$1" err; then
-    echo "expected '$1' within 20 s, but got exit code $code: $(cat err)"
+  timeout 20 "$PROGRAM" - "$@" 2> err || code=$?
+  if [ "$code" != 1 ] || ! grep -qF -- "$reason" err; then
+    echo "expected '$reason' within 20 s, but got exit code $code: $(cat err)"
     exit 1
   fi
 }
@@ -51,3 +54,9 @@ layer hedge: width 1 ~ 1..9, speed 85'
     echo 'layer clouds: width 1921, speed 0.1'
   } | expect_reason "but clouds can't join in"
 done
+
+# Looking on past a limit of 10,000 tries all million lengths too.
+{ deep_scene '~ 10%'; echo 'cycle tide: frames 999983'; } |
+  expect_reason "but tide can't join in" --max-frames 10000
+{ deep_scene '~ 10%'; echo 'cycle tide: frames 1000000'; } |
+  expect_reason 'so --max-frames 1000000 would find it' --max-frames 10000

@@ -34,6 +34,7 @@ expect_text err 'cleanloop: Resize path from 1000 to'
 
 expect_exit 1 "$PROGRAM" scene --max-frames 95
 expect_text err 'no loop fits in 95 frames'
+expect_text err 'the shortest loop has 96 frames, so --max-frames 96 would find it'
 
 expect_exit 2 "$PROGRAM" missing
 expect_text err 'no such file or folder'
