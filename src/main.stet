@@ -4,7 +4,9 @@ import io
 import system
 import ./numbers { Whole, max_number }
 import ./obstacle
+import ./plan { Plan }
 import ./report
+import ./rules { is_workable }
 import ./scene { Scene }
 import ./scene_file
 import ./sheet
@@ -52,6 +54,9 @@ fn read_scene(file: cli.FileOrDash) -> Scene {
 }
 
 fn run(options: Options) {
+  // A CSV sheet is never printed until the notes for that same loop have been.
+  claim before sheet.write_csv(scene, plan, _) { tell_notes(scene, plan) returned _ }
+
   scene = read_scene(options.scene)
   plans = solver.shortest_loops(scene, options.max_frames, max(options.loops, options.pick))
   limit = options.max_frames.with_noun("frame")
@@ -66,9 +71,7 @@ fn run(options: Options) {
   )
 
   // These come first, since a reader that stops partway through the sheet ends the program.
-  if options.csv {
-    for note in report.artwork_tasks(scene, picked) + report.warnings(scene, picked) { tell(note) }
-  }
+  if options.csv { tell_notes(scene, picked) }
 
   io.with_stdout(print => {
     if options.csv { return sheet.write_csv(scene, picked, print) }
@@ -80,6 +83,16 @@ fn run(options: Options) {
   }) catch e {
     fail Failure.lost_output("the output is incomplete: {e.text()}")
   }
+}
+
+// What the report would have said, and a CSV sheet has no room for.
+fn tell_notes(scene: Scene, plan: Plan) {
+  proved require is_workable(scene, plan)
+  claim every task in report.artwork_tasks(scene, plan) { tell(task) called }
+  claim every warning in report.warnings(scene, plan) { tell(warning) called }
+
+  for task in report.artwork_tasks(scene, plan) { tell(task) }
+  for warning in report.warnings(scene, plan) { tell(warning) }
 }
 
 // Prints one line on standard error.

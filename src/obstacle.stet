@@ -4,7 +4,7 @@ part proofs/obstacle
 import ./leeway { Leeway }
 import ./numbers { Whole }
 import ./plan { Plan }
-import ./rules { has_no_loop, is_workable, layer_fits, walk_fits }
+import ./rules { has_loop, has_no_loop, is_workable, layer_fits, walk_fits }
 import ./scene { Layer, Scene, Walk }
 import ./scroll { Scroll }
 import ./solver
@@ -75,10 +75,6 @@ fn find(scene: Scene, max_frames: Whole) -> Obstacle {
   }
 
   panic("the whole scene has no loop")
-}
-
-spec fn has_loop(scene: Scene, frames: Whole) -> Bool {
-  any plan: Plan { is_workable(scene, plan) and plan.frames == frames }
 }
 
 // Whether the layer may scroll like this, in a loop of `frames` whose walk takes `length`.

@@ -2,9 +2,11 @@
 // from `is_workable`, so these also check that its definition asks for enough.
 import ./numbers { Natural, Whole }
 import ./plan { Plan }
-import ./rules { is_workable }
+import ./report { warning_about, warnings }
+import ./rules { has_no_loop, is_workable }
 import ./scene { Scene }
 import ./sheet { pose_at }
+import ./solver
 
 pub proof fn everything_returns_to_its_start(scene: Scene, plan: Plan) {
   require is_workable(scene, plan)
@@ -72,5 +74,33 @@ pub proof fn locked_cycles_do_not_change(scene: Scene, plan: Plan) {
   claim if scene.walk.frames.is_locked() { plan.walk_frames == scene.walk.frames.wanted }
   claim every i, cycle in scene.cycles {
     if cycle.frames.is_locked() { plan.cycle_frames[i] == cycle.frames.wanted }
+  }
+}
+
+// Unless she's warned, a layer that moves is seen to go forward: it shifts by less than half its
+// width, so the next copy of the artwork is never the closer match.
+pub proof fn an_unwarned_layer_looks_right(scene: Scene, plan: Plan, i: Size) {
+  require is_workable(scene, plan), i < scene.layers.size, plan.scrolls[i].repeats > 0
+
+  spec shift = pose_at(plan, 1).offsets[i]
+  spec scroll = plan.scrolls[i]
+  claim warnings(scene, plan).has(warning_about(scene.layers[i].name))
+    or 0 < 2 * shift.numerator < scroll.width * shift.denominator
+
+  prove if 2 * scroll.travel() >= scroll.width * plan.frames {
+    warnings(scene, plan).has(warning_about(scene.layers[i].name))
+  }
+}
+
+// When she runs the search again, the limit that she was told finds a loop, and no lower one does.
+pub proof fn the_advised_limit_is_the_least(
+  scene: Scene,
+  tried: Whole,
+  limit: Whole,
+  count: Whole,
+) {
+  require has_no_loop(scene, tried)
+  claim if solver.shortest_past(scene, tried) is some(advised) {
+    (solver.shortest_loops(scene, limit, count).size > 0) == (limit >= advised)
   }
 }

@@ -115,6 +115,10 @@ fn cycle_rows(scene: Scene, plan: Plan) -> List<List<Text>> {
 
 // A sentence for each change that the loop needs to her artwork.
 pub fn artwork_tasks(scene: Scene, plan: Plan) -> List<Text> {
+  claim every change in changes(scene, plan) {
+    change.quantity is :speed or (change.task_text() is some(sentence) and result.has(sentence))
+  }
+
   changes(scene, plan).filter_map(change => change.task_text())
 }
 
@@ -125,6 +129,18 @@ fn Change.task_text(self) -> Text? {
 
 // A sentence for each layer that won't look as fast as it is, nearest first.
 pub fn warnings(scene: Scene, plan: Plan) -> List<Text> {
+  proved require is_workable(scene, plan)
+  claim result
+    == range_list(0, scene.layers.size)
+      .filter(i => 2 * plan.scrolls[i].travel() >= plan.scrolls[i].width * plan.frames)
+      .map(i => warning_about(scene.layers[i].name))
+
+  claim every i, layer in scene.layers {
+    if 2 * plan.scrolls[i].travel() >= plan.scrolls[i].width * plan.frames {
+      result.has(warning_about(layer.name))
+    }
+  }
+
   var found = List<Text>()
   for i, layer in scene.layers {
     half_width = Fraction(plan.scrolls[i].width, 2)
@@ -134,7 +150,7 @@ pub fn warnings(scene: Scene, plan: Plan) -> List<Text> {
   found
 }
 
-fn warning_about(name: Str) -> Text {
+pub fn warning_about(name: Str) -> Text {
   "Warning: {name} moves half its width or more in a frame, so it may seem to stand still or go backward."
 }
 

@@ -16,6 +16,10 @@ pub spec fn is_workable(scene: Scene, plan: Plan) -> Bool {
     and farther_is_slower(plan.scrolls)
 }
 
+pub spec fn has_loop(scene: Scene, frames: Whole) -> Bool {
+  any plan: Plan { is_workable(scene, plan) and plan.frames == frames }
+}
+
 pub spec fn has_no_loop(scene: Scene, max_frames: Int) -> Bool {
   every plan: Plan { not (is_workable(scene, plan) and plan.frames <= max_frames) }
 }

@@ -1,7 +1,9 @@
 // Tries each loop length in turn, shortest first.
 import ./numbers { Whole, max_number }
 import ./plan { Plan }
-import ./rules { cycles_fit, farther_is_slower, is_workable, layer_fits, layers_fit }
+import ./rules {
+  cycles_fit, farther_is_slower, has_loop, has_no_loop, is_workable, layer_fits, layers_fit,
+}
 import ./scene { Cycle, Layer, Scene, Walk }
 import ./scroll { Course, Scroll }
 
@@ -42,7 +44,19 @@ pub fn shortest_loops(scene: Scene, max_frames: Whole, count: Whole) -> List<Pla
 
 // Carries on from a search that found nothing, and returns the shortest loop's length.
 pub fn shortest_past(scene: Scene, max_frames: Whole) -> Whole? {
+  proved require has_no_loop(scene, max_frames)
+  claim never panics
+
+  spec horizon = min(100 * max_frames, 1_000_000)
+  claim if result is some(frames) {
+    frames <= horizon and has_loop(scene, frames) and has_no_loop(scene, frames - 1)
+  }
+
+  claim if result is none { has_no_loop(scene, horizon) }
+
   for frames in max_frames + 1..min(max_frames * look_ahead, max_number) + 1 {
+    invariant has_no_loop(scene, frames - 1)
+
     if plan_for(scene, frames) is not none { return frames }
   }
 
