@@ -86,10 +86,6 @@ pub proof fn an_unwarned_layer_looks_right(scene: Scene, plan: Plan, i: Size) {
   spec scroll = plan.scrolls[i]
   claim warnings(scene, plan).has(warning_about(scene.layers[i].name))
     or 0 < 2 * shift.numerator < scroll.width * shift.denominator
-
-  prove if 2 * scroll.travel() >= scroll.width * plan.frames {
-    warnings(scene, plan).has(warning_about(scene.layers[i].name))
-  }
 }
 
 // When she runs the search again, the limit that she was told finds a loop, and no lower one does.
