@@ -17,6 +17,13 @@ const one_second = 1_000_000  // In the units of Seconds.
 
 pub spec fn Lengths.has(self, frames: Int) -> Bool { @shortest <= frames <= @longest }
 
+pub Lengths is Shown {
+  fn text(self) -> Text {
+    if @shortest < @longest { return "{@shortest} to {@longest} frames" }
+    if @longest == 1 { "1 frame" } else { "{@longest} frames" }
+  }
+}
+
 pub fn read(text: Str, fps: Fraction) -> Lengths {
   (from, some(to)) = text.cut_text("..") else {
     frames = in_range(read_frames(text, fps, :half_up))

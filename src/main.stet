@@ -2,7 +2,8 @@
 import cli
 import io
 import system
-import ./numbers { Whole, max_number }
+import ./lengths { Lengths }
+import ./numbers { Fraction, Whole, max_number }
 import ./obstacle
 import ./plan { Plan }
 import ./report
@@ -23,15 +24,18 @@ import ./solver
 //   layer hills: width 640 ~ 600..640, speed 2.5 ~ 1/2
 //   cycle bird: frames 9 ~ 1
 data Options {
-  scene: cli.FileOrDash,           // the scene's file, or - for standard input
-  loops: Whole = 3,                // how many loops to list
-  pick: Whole = 1,                 // which loop to describe in full
-  max_frames: Whole = max_number,  // the longest loop to try
-  no_sheet: Bool,                  // leave out the position sheet
-  csv: Bool,                       // print only the position sheet, as CSV
-} where not (csv and no_sheet), "--csv with --no-sheet would print nothing"
+  scene: cli.FileOrDash,  // the scene's file, or - for standard input
+  loops: Whole = 3,       // how many loops to list
+  pick: Whole = 1,        // which loop to describe in full
+  length: Text?,          // the length to fill, such as 192, 7.5s, 144..240 or 6s..10s
+  max_frames: Whole?,     // the longest loop to try, by default a million frames
+  no_sheet: Bool,         // leave out the position sheet
+  csv: Bool,              // print only the position sheet, as CSV
+}
+  where not (csv and no_sheet), "--csv with --no-sheet would print nothing",
+    length is none or max_frames is none, "--length can't be used with --max-frames"
 
-Options is cli.Cli { scene as "SCENE" }
+Options is cli.Cli { scene as "SCENE", length as "--length LENGTH" }
 
 // Each case holds the message for the user. `shortest` is the length of a loop past her limit.
 type Failure =
@@ -53,21 +57,49 @@ fn read_scene(file: cli.FileOrDash) -> Scene {
   }
 }
 
+fn asked_lengths(options: Options, fps: Fraction) -> Lengths {
+  claim if options.length is none { succeeds and result.shortest == 1 }
+
+  text = options.length
+    else return Lengths { shortest: 1, longest: options.max_frames else max_number }
+  lengths.read(text, fps) catch problem { fail Failure.bad_input("--length {problem.message}") }
+}
+
+// Returns the loops to list, or fails with what she should be told instead.
+fn shortest_loops(scene: Scene, max_frames: Whole, count: Whole) -> List<Plan> {
+  plans = solver.shortest_loops(scene, max_frames, count)
+  if plans.is_empty() {
+    limit = max_frames.with_noun("frame")
+    message = "no loop fits in {limit}: {obstacle.explain(scene, max_frames)}"
+    shortest = solver.shortest_past(scene, max_frames) else fail Failure.no_loop(message)
+    fail Failure.limit_too_low(message, shortest)
+  }
+
+  plans
+}
+
+// The same, for --length.
+fn loops_lasting(scene: Scene, asked: Lengths, count: Whole) -> List<Plan> {
+  plans = solver.loops_lasting(scene, asked, count)
+  if plans.is_empty() { fail Failure.no_loop("no loop has {asked}") }
+  plans
+}
+
 fn run(options: Options) {
   // A CSV sheet is never printed until the notes for that same loop have been.
   claim before sheet.write_csv(scene, plan, _) { tell_notes(scene, plan) returned _ }
 
   scene = read_scene(options.scene)
-  plans = solver.shortest_loops(scene, options.max_frames, max(options.loops, options.pick))
-  limit = options.max_frames.with_noun("frame")
-  if plans.is_empty() {
-    message = "no loop fits in {limit}: {obstacle.explain(scene, options.max_frames)}"
-    shortest = solver.shortest_past(scene, options.max_frames) else fail Failure.no_loop(message)
-    fail Failure.limit_too_low(message, shortest)
+  asked = asked_lengths(options, scene.fps)
+  count = max(options.loops, options.pick)
+  (plans, scope) = if options.length is none {
+    (shortest_loops(scene, asked.longest, count), "within {asked.longest.with_noun("frame")}")
+  } else {
+    (loops_lasting(scene, asked, count), "of {asked}")
   }
 
   picked = plans.get(options.pick - 1) else fail Failure.no_loop(
-    "there's no loop {options.pick}: the search found {plans.size.with_noun("loop")} within {limit}"
+    "there's no loop {options.pick}: the search found {plans.size.with_noun("loop")} {scope}"
   )
 
   // These come first, since a reader that stops partway through the sheet ends the program.
@@ -75,7 +107,7 @@ fn run(options: Options) {
 
   io.with_stdout(print => {
     if options.csv { return sheet.write_csv(scene, picked, print) }
-    print("{report.overview(scene, plans)}\n{report.details(scene, picked, options.pick)}")
+    print("{report.overview(scene, plans, asked)}\n{report.details(scene, picked, options.pick)}")
     if not options.no_sheet {
       print("\n")
       sheet.write_table(scene, picked, print)

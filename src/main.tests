@@ -254,10 +254,10 @@ test "a layer that's been slowed or widened to under half gets no warning" with 
 }
 
 // Runs the command on the scene, with some of its loops listed and one of them picked.
-fn expect_printout(world: World, loops: [model.Answer], edit rng: random.Rng) {
+fn expect_printout(world: World, loops: [model.Answer], search: Str, edit rng: random.Rng) {
   count = 1 + rng.below(4)
   pick = 1 + rng.below(min(loops.size, 4))
-  options = "- --max-frames {world.longest} --loops {count} --pick {pick}"
+  options = "- {search} --loops {count} --pick {pick}"
   printed = run_command(options, input: world.written())
   expect (printed.exit_code, printed.stderr) == (0, "")
   printout.expect_report(world, loops.first_items(max(count, pick)), pick, printed.stdout)
@@ -277,7 +277,7 @@ test "every figure that's printed for a random scene is the model's" with scenar
       world = worlds.random_world(edit rng, scale)
       loops = model.answers(world)
       if loops.is_empty() { continue }
-      expect_printout(world, loops, edit rng)
+      expect_printout(world, loops, "--max-frames {world.longest}", edit rng)
       checked += 1
     }
   })
@@ -441,5 +441,124 @@ test "a reader that goes away ends the tool with 141" with scenarios {
     process = start_command("tiny")
     process.close_output()
     expect process.wait_for_exit(1m) == 141
+  })
+}
+
+const country_walk = """
+  fps: 24
+  walk: frames 24, steps 2, stride 120
+  layer fence:  width 700,        speed 14 ~ 10%
+  ground path:  width 1000 ~ 5%
+  layer trees:  width 900 ~ 4%,   speed 5 ~ 5%
+  layer hills:  width 640 ~ 10%,  speed 2 ~ 25%
+  layer sky:    width 1920,       speed 0
+  cycle bird: frames 9 ~ 1
+  """
+
+// This loops every 96 frames.
+const locked_walk = "walk: frames 24, stride 120\nground path: width 960\n"
+
+test "--length lists only loops of those lengths" with scenarios {
+  expected = """
+    Loop  Frames  Seconds  Steps  Artwork changes  Largest bend
+       1     504       21     42                3  hills speed +25%
+       2     576       24     48                2  hills speed +11.11%
+
+    Loop 1: 504 frames, 21 s at 24 fps, 42 steps of 120 px
+
+    Layer  Width  Repeats  Px/frame
+    fence    700       10    13 8/9  (wanted 14)
+    path    1008        5        10  (one stride per step)
+    trees    882        3      5.25  (wanted 5)
+    hills    630        2       2.5  (wanted 2)
+    sky     1920        0         0
+
+    Cycle  Frames  Repeats
+    walk       24       21
+    bird        9       56
+
+    Resize path from 1000 to 1008 px (+0.8%).
+    Resize trees from 900 to 882 px (-2%).
+    Resize hills from 640 to 630 px (-1.56%).
+
+    """
+  with_tool(() => {
+    expect run_command("- --length 20s..25s --no-sheet", input: country_walk)
+      == CommandResult { stdout: expected }
+  })
+}
+
+test "with --length a replay counts, and its shortest loop is named" with scenarios {
+  expected = """
+    Loop  Frames  Seconds  Steps  Artwork changes  Largest bend
+       1     192        8     16                0  none
+       2     288       12     24                0  none
+
+    Loop 1: 192 frames, 8 s at 24 fps, 16 steps of 120 px
+    This is a 96-frame loop played 2 times.
+
+    Layer  Width  Repeats  Px/frame
+    path     960        2        10  (one stride per step)
+
+    Cycle  Frames  Repeats
+    walk       24        8
+
+    No artwork needs to change.
+
+    """
+  with_tool(() => {
+    expect run_command("- --length 97..288 --no-sheet", input: locked_walk)
+      == CommandResult { stdout: expected }
+    expect run_command("- --length 384", input: locked_walk).stdout
+      .contains("px\nThis is a 96-frame loop played 4 times.\n\n")
+  })
+}
+
+test "a replay isn't named with CSV" with scenarios {
+  scene = "fps: 15\nwalk: frames 4, stride 20\nground path: width 42 ~ 2\n"
+  first = "1,1,1,0.000\n2,1,2,10.000\n3,2,3,20.000\n4,2,4,30.000\n"
+  second = "5,3,1,0.000\n6,3,2,10.000\n7,4,3,20.000\n8,4,4,30.000\n"
+  with_tool(() => {
+    expect run_command("- --length 0.5s --csv", input: scene) == CommandResult {
+      stdout: "frame,step,walk,path\n{first}{second}",
+      stderr: told(["Resize path from 42 to 40 px (-4.76%)."]),
+    }
+  })
+}
+
+test "every figure that's printed for --length is the model's" with scenarios {
+  scale = each(Scale.all)
+  with_tool(() => {
+    var rng = random.new(5), checked = 0, replays = 0
+    while checked < 100 {
+      world = worlds.random_world(edit rng, scale)
+      shortest = 1 + rng.below(world.longest)
+      longest = shortest + rng.below(world.longest / 2)
+      loops = model.answers_between(world, shortest, longest)
+      if loops.is_empty() { continue }
+      expect_printout(world, loops, "--length {shortest}..{longest}", edit rng)
+      checked += 1
+      if loops.all(answer => answer.period() < answer.frames) { replays += 1 }
+    }
+
+    expect replays >= 5
+  })
+}
+
+test "a pick past the last loop of those lengths gets no advice" with scenarios {
+  with_tool(() => {
+    expect run_command("- --length 97..288 --pick 3", input: locked_walk)
+      == refusal(1, "there's no loop 3: the search found 2 loops of 97 to 288 frames")
+  })
+}
+
+test "a bad --length exits with 2" with scenarios {
+  with_tool(() => {
+    expect run_command("- --length 1.01s..1.04s", input: locked_walk)
+      == refusal(2, "--length holds no whole number of frames")
+    for options in ["6..10s", "7.5", "0", "-5", "1000001", "96 --max-frames 1000000"] {
+      printed = run_command("- --length {options}", input: locked_walk)
+      expect (printed.exit_code, printed.stdout) == (2, "") and printed.stderr.contains("--length")
+    }
   })
 }

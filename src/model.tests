@@ -57,15 +57,26 @@ fn Answer.is_at_start(self, frame: Int) -> Bool {
     and @fits.all(fit => frame * fit.repeats % @frames == 0)
 }
 
-// Every loop that should be listed, shortest first.
-pub fn answers(world: World) -> List<Answer> {
+// The first frame that's the same as frame 0.
+pub fn Answer.period(self) -> Int {
+  var frame = 1
+  while not @is_at_start(frame) { frame += 1 }
+  frame
+}
+
+// Every loop that --length should list, shortest first.
+pub fn answers_between(world: World, shortest: Int, longest: Int) -> List<Answer> {
   var found = List<Answer>()
-  for frames in 1..=world.longest {
-    answer = answer_for(world, frames) else continue
-    if not frames.any_below(frame => frame > 0 and answer.is_at_start(frame)) { found.push(answer) }
+  for frames in shortest..=longest {
+    if answer_for(world, frames) is some(answer) { found.push(answer) }
   }
 
   found
+}
+
+// Every loop that should be listed otherwise.
+pub fn answers(world: World) -> List<Answer> {
+  answers_between(world, 1, world.longest).filter(answer => answer.period() == answer.frames)
 }
 
 // Whether the strips fit in order when each goes as far as it can, nearest first.

@@ -23,10 +23,11 @@ pub fn Plan.stride(self, scene: Scene) -> Fraction {
   Fraction(@scrolls[scene.ground()].distance(), @steps(scene.walk))
 }
 
-// Whether this is just a shorter loop that's played several times.
-pub fn Plan.is_replay(self) -> Bool {
+// If this is just a shorter loop that's played several times, how often the shortest such loop
+// plays. Otherwise it's 1.
+pub fn Plan.plays(self) -> Int {
   var plays = @frames / @walk_frames
   for scroll in @scrolls { plays = plays.gcd(scroll.repeats) }
   for length in @cycle_frames { plays = plays.gcd(@frames / length) }
-  plays > 1
+  plays
 }

@@ -226,7 +226,13 @@ pub fn expect_report(world: World, listed: [Answer], pick: Int, output: Str) {
   seconds = parts[0][pick].words().list()[2]
   steps = steps_in(world, answer).with_noun("step")
   length = "{answer.frames} frames, {seconds} s at 24 fps"
-  expect parts[1] == ["Loop {pick}: {length}, {steps} of {stride_in(world, answer)} px"]
+  var heading: List<Text> = ["Loop {pick}: {length}, {steps} of {stride_in(world, answer)} px"]
+  period = answer.period()
+  if period < answer.frames {
+    heading.push("This is a {period}-frame loop played {answer.frames / period} times.")
+  }
+
+  expect parts[1] == heading
   expect parts[2] == layer_lines(world, answer)
   expect parts[3] == cycle_lines(world, answer)
   expect_notes(world, answer, parts[4], ["No artwork needs to change."])

@@ -1,8 +1,9 @@
 // Describes loops for the animator.
 import unicode
+import ./lengths { Lengths }
 import ./numbers { Fraction, Whole }
 import ./plan { Plan }
-import ./rules { has_no_loop, is_workable }
+import ./rules { has_no_loop_between, is_workable }
 import ./scene { Scene }
 
 // `task` is what the animator has to do to her artwork when this quantity bends.
@@ -16,11 +17,11 @@ table Quantity | task: Str?             | unit: Str {
 type Change { name: Text, quantity: Quantity, wanted: Fraction, actual: Fraction }
 
 // One line for each loop, to choose between them.
-pub fn overview(scene: Scene, plans: [Plan]) -> Text {
-  proved require every listed in plans { is_workable(scene, listed) }
+pub fn overview(scene: Scene, plans: [Plan], asked: Lengths) -> Text {
+  proved require every listed in plans { is_workable(scene, listed) and asked.has(listed.frames) }
 
-  // The loop that's shown first is as short as any, whatever the limit on the search was.
-  proved require plans.size > 0 and has_no_loop(scene, plans[0].frames - 1)
+  // The loop that's shown first is as short as any that she asked for.
+  proved require plans.size > 0 and has_no_loop_between(scene, asked.shortest, plans[0].frames - 1)
 
   var rows: List<List<Text>> = [
     ["Loop", "Frames", "Seconds", "Steps", "Artwork changes", "Largest bend"],
@@ -48,8 +49,13 @@ fn overview_row(scene: Scene, plan: Plan, number: Int) -> List<Text> {
 pub fn details(scene: Scene, plan: Plan, number: Int) -> Text {
   proved require is_workable(scene, plan)
 
-  heading = "Loop {number}: {plan.frames} frames, {seconds(scene, plan)} s at {scene.fps} fps, "
+  var heading = "Loop {number}: {plan.frames} frames, {seconds(scene, plan)} s at {scene.fps} fps, "
     + "{plan.steps(scene.walk).with_noun("step")} of {plan.stride(scene)} px\n"
+  plays = plan.plays()
+  if plays > 1 {
+    heading += "This is a {plan.frames / plays}-frame loop played {plays} times.\n"
+  }
+
   layers = unicode.format_table(layer_rows(scene, plan), [:left, :right, :right, :right])
   cycles = unicode.format_table(cycle_rows(scene, plan), [:left, :right, :right])
   var notes = artwork_tasks(scene, plan)

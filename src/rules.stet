@@ -24,6 +24,12 @@ pub spec fn has_no_loop(scene: Scene, max_frames: Int) -> Bool {
   every plan: Plan { not (is_workable(scene, plan) and plan.frames <= max_frames) }
 }
 
+pub spec fn has_no_loop_between(scene: Scene, shortest: Int, longest: Int) -> Bool {
+  every plan: Plan {
+    not (is_workable(scene, plan) and shortest <= plan.frames <= longest)
+  }
+}
+
 // The walk has an allowed length, plays a whole number of times, and lands each step on a frame.
 pub spec fn walk_fits(walk: Walk, length: Int, frames: Int) -> Bool {
   walk.frames.allows(length) and frames % length == 0 and length % walk.steps == 0

@@ -1,8 +1,10 @@
 // Tries each loop length in turn, shortest first.
+import ./lengths { Lengths }
 import ./numbers { Whole, max_number }
 import ./plan { Plan }
 import ./rules {
-  cycles_fit, farther_is_slower, has_loop, has_no_loop, is_workable, layer_fits, layers_fit,
+  cycles_fit, farther_is_slower, has_loop, has_no_loop, has_no_loop_between, is_workable,
+  layer_fits, layers_fit,
 }
 import ./scene { Cycle, Layer, Scene, Walk }
 import ./scroll { Course, Scroll }
@@ -35,7 +37,28 @@ pub fn shortest_loops(scene: Scene, max_frames: Whole, count: Whole) -> List<Pla
     }
 
     found = plan_for(scene, frames) else continue
-    if plans.is_empty() or not found.is_replay() { plans.push(found) }
+    if plans.is_empty() or found.plays() <= 1 { plans.push(found) }
+    if plans.size == count { break }
+  }
+
+  plans
+}
+
+// Returns up to `count` loops of the lengths that she asked for. Replays count here, since she has
+// the time to fill.
+pub fn loops_lasting(scene: Scene, asked: Lengths, count: Whole) -> List<Plan> {
+  claim never panics
+  claim every found in result { is_workable(scene, found) and asked.has(found.frames) }
+  claim every i in 1..result.size { result[i - 1].frames < result[i].frames }
+  claim has_no_loop_between(
+    scene,
+    asked.shortest,
+    (result.first()?.frames else asked.longest + 1) - 1,
+  )
+
+  var plans = List<Plan>()
+  for frames in asked.shortest..asked.longest + 1 {
+    if plan_for(scene, frames) is some(found) { plans.push(found) }
     if plans.size == count { break }
   }
 
