@@ -2,6 +2,7 @@
 import cli
 import io
 import system
+import ./advice
 import ./lengths { Lengths }
 import ./numbers { Fraction, Whole, max_number }
 import ./obstacle
@@ -41,6 +42,7 @@ Options is cli.Cli { scene as "SCENE", length as "--length LENGTH" }
 type Failure =
   | no_loop(Text)
   | limit_too_low(Text, shortest: Whole)
+  | no_such_length(List<Text>)
   | bad_input(Text)
   | lost_output(Text)
 
@@ -81,7 +83,7 @@ fn shortest_loops(scene: Scene, max_frames: Whole, count: Whole) -> List<Plan> {
 // The same, for --length.
 fn loops_lasting(scene: Scene, asked: Lengths, count: Whole) -> List<Plan> {
   plans = solver.loops_lasting(scene, asked, count)
-  if plans.is_empty() { fail Failure.no_loop("no loop has {asked}") }
+  if plans.is_empty() { fail Failure.no_such_length(advice.explain(scene, asked)) }
   plans
 }
 
@@ -146,6 +148,10 @@ fn main() -> u8 {
           1,
           "the shortest loop has {frames} frames, so --max-frames {frames} would find it",
         )
+      }
+      :no_such_length(messages) => {
+        for message in messages { tell(message) }
+        1
       }
       :bad_input(message) => report_error(2, message)
       :lost_output(message) => report_error(3, message)

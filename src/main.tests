@@ -562,3 +562,34 @@ test "a bad --length exits with 2" with scenarios {
     }
   })
 }
+
+fn with_length(length: Str, scene: Str) -> CommandResult {
+  run_command("- --length {length}", input: scene)
+}
+
+// The lines about other lengths, for a command that finds no loop.
+fn nearest(length: Str, scene: Str) -> List<Text> {
+  printed = with_length(length, scene)
+  expect (printed.exit_code, printed.stdout) == (1, "")
+  printed.stderr.lines().filter_map(line => copy line.strip_prefix("cleanloop: the nearest "))
+}
+
+test "she's told of the nearest loops on either side, counting replays" with scenarios {
+  with_tool(() => {
+    expect nearest("200", locked_walk)
+      == ["shorter loop has 192 frames", "longer loop has 288 frames"]
+    expect nearest("1153..1247", locked_walk)
+      == ["shorter loop has 1152 frames", "longer loop has 1248 frames"]
+    expect nearest("95", locked_walk) == ["longer loop has 96 frames"]
+  })
+}
+
+test "that looks on to 100 times her longest length, and never past a million" with scenarios {
+  with_tool(() => {
+    expect nearest("2..3", scene_lasting(300)) == ["longer loop has 300 frames"]
+    expect nearest("2..3", scene_lasting(301)) == []
+    expect nearest("999999", scene_lasting(500_000))
+      == ["shorter loop has 500000 frames", "longer loop has 1000000 frames"]
+    expect nearest("1000000", scene_lasting(9901)) == ["shorter loop has 990100 frames"]
+  })
+}

@@ -3,8 +3,7 @@ import ./lengths { Lengths }
 import ./numbers { Whole, max_number }
 import ./plan { Plan }
 import ./rules {
-  cycles_fit, farther_is_slower, has_loop, has_no_loop, has_no_loop_between, is_workable,
-  layer_fits, layers_fit,
+  cycles_fit, farther_is_slower, has_loop, has_no_loop_between, is_workable, layer_fits, layers_fit,
 }
 import ./scene { Cycle, Layer, Scene, Walk }
 import ./scroll { Course, Scroll }
@@ -65,20 +64,36 @@ pub fn loops_lasting(scene: Scene, asked: Lengths, count: Whole) -> List<Plan> {
   plans
 }
 
-// Carries on from a search that found nothing, and returns the shortest loop's length.
+// Carries on from a search that found nothing, and returns the next loop's length.
 pub fn shortest_past(scene: Scene, max_frames: Whole) -> Whole? {
-  proved require has_no_loop(scene, max_frames)
   claim never panics
 
   spec horizon = min(100 * max_frames, 1_000_000)
   claim if result is some(frames) {
-    frames <= horizon and has_loop(scene, frames) and has_no_loop(scene, frames - 1)
+    max_frames < frames <= horizon
+      and has_loop(scene, frames)
+      and has_no_loop_between(scene, max_frames + 1, frames - 1)
   }
 
-  claim if result is none { has_no_loop(scene, horizon) }
+  claim if result is none { has_no_loop_between(scene, max_frames + 1, horizon) }
 
   for frames in max_frames + 1..min(max_frames * look_ahead, max_number) + 1 {
-    invariant has_no_loop(scene, frames - 1)
+    invariant has_no_loop_between(scene, max_frames + 1, frames - 1)
+
+    if plan_for(scene, frames) is not none { return frames }
+  }
+
+  none
+}
+
+// Returns the length of the longest loop that has fewer than `min_frames`.
+pub fn longest_before(scene: Scene, min_frames: Whole) -> Whole? {
+  claim never panics
+  claim if result is some(frames) { frames < min_frames and has_loop(scene, frames) }
+  claim has_no_loop_between(scene, (result else 0) + 1, min_frames - 1)
+
+  for frames in reverse 1..min_frames {
+    invariant has_no_loop_between(scene, frames, min_frames - 1)
 
     if plan_for(scene, frames) is not none { return frames }
   }
