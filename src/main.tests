@@ -593,3 +593,69 @@ test "that looks on to 100 times her longest length, and never past a million" w
     expect nearest("1000000", scene_lasting(9901)) == ["shorter loop has 990100 frames"]
   })
 }
+
+// What follows the lines about other lengths.
+fn advice_for(length: Str, scene: Str) -> List<Text> {
+  printed = with_length(length, scene)
+  expect (printed.exit_code, printed.stdout) == (1, "")
+  printed.stderr.lines()[1..]
+    .map(line => copy line.trim_prefix("cleanloop: "))
+    .filter(line => not line.starts_with("the nearest "))
+}
+
+fn cannot_fit(name: Str) -> Text { "{name} can't fit however far the unlocked values bend" }
+
+test "she's told when no bending would help" with scenarios {
+  with_tool(() => {
+    expect with_length("8s", "{locked_walk}layer clouds: width 3840, speed 0.4 ~ 25%\n")
+      == CommandResult {
+        exit_code: 1,
+        stderr: told([
+          "no loop has 192 frames",
+          "the nearest longer loop has 7680 frames",
+          cannot_fit("clouds"),
+        ]),
+      }
+
+    expect with_length("200", locked_walk).stderr == told([
+      "no loop has 200 frames",
+      "the nearest shorter loop has 192 frames",
+      "the nearest longer loop has 288 frames",
+      cannot_fit("walk"),
+    ])
+  })
+}
+
+test "the part that's named is the first that can't join those before it" with scenarios {
+  with_tool(() => {
+    expect advice_for("24..95", locked_walk) == [cannot_fit("path")]
+
+    // The bird fits 288 frames and the flag 480, but no length does for both.
+    cycles = "cycle bird: frames 9\ncycle flag: frames 5\n"
+    expect advice_for("1..500", cycles + locked_walk) == [cannot_fit("flag")]
+    expect advice_for("1..500", "{cycles}{locked_walk}layer hedge: width 9, speed 10")
+      == [cannot_fit("hedge")]
+  })
+}
+
+test "a range that holds one number is locked, however it's written" with scenarios {
+  hills = each("width 7 ~ 5%, speed 2", "width 7, speed 2 ~ 0", "width 7 ~ 7..7, speed 2 ~ 4/2..2")
+  with_tool(() => {
+    expect advice_for("96", "{locked_walk}layer hills: {hills}") == [cannot_fit("hills")]
+  })
+}
+
+test "no stretch takes a walk under 2 frames, or a speed to 0 or past a million" with scenarios {
+  with_tool(() => {
+    expect with_length("1", "walk: frames 3 ~ 1, steps 1, stride 1\nground: width 1").stderr
+      == told(["no loop has 1 frame", "the nearest longer loop has 2 frames", cannot_fit("walk")])
+    expect advice_for(
+      "2",
+      "walk: frames 2, stride 1/2\nground: width 1\nlayer sky: width 5 ~ 1, speed 2 ~ 1",
+    ) == [cannot_fit("sky")]
+    expect advice_for(
+      "2",
+      "layer rail: width 5 ~ 1, speed 2 ~ 1\nwalk: frames 2, stride 1000000\nground: width 1",
+    ) == [cannot_fit("ground")]
+  })
+}

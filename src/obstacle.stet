@@ -2,6 +2,7 @@
 part proofs/obstacle
 
 import ./leeway { Leeway }
+import ./lengths { Lengths }
 import ./numbers { Whole }
 import ./plan { Plan }
 import ./rules { has_loop, has_no_loop, is_workable, layer_fits, walk_fits }
@@ -19,7 +20,7 @@ type Obstacle =
 pub fn explain(scene: Scene, max_frames: Whole) -> Text {
   proved require has_no_loop(scene, max_frames)
 
-  names = scene.layers.map(layer => layer.name) + scene.cycles.map(cycle => cycle.name)
+  names = part_names(scene)
   match find(scene, max_frames) {
     :out_of_order(nearer, farther) =>
       "{names[farther]} is listed behind {names[nearer]}, but can't be slower than it"
@@ -30,6 +31,28 @@ pub fn explain(scene: Scene, max_frames: Whole) -> Text {
       "{frames} frames would do for {fitted}, but {names[part]} can't join in. Let a value bend further"
     }
   }
+}
+
+// Names the first of the walk and the parts that can't fit with those before it, in a loop of any
+// length that she asked for. It returns none if the whole scene has such a loop.
+pub fn first_misfit(scene: Scene, asked: Lengths) -> Text? {
+  count = try fewest_parts_with_no_loop(scene, asked)
+  if count == 0 { "walk" } else { part_names(scene)[count - 1] }
+}
+
+fn fewest_parts_with_no_loop(scene: Scene, asked: Lengths) -> Size? {
+  // Adding a part can't make a shorter loop work, so each search starts where the last one ended.
+  var frames = asked.shortest
+  for count in 0..scene.layers.size + scene.cycles.size + 1 {
+    frames =
+      solver.shortest_between(first_parts(scene, count), frames, asked.longest) else return count
+  }
+
+  none
+}
+
+fn part_names(scene: Scene) -> List<Text> {
+  scene.layers.map(layer => layer.name) + scene.cycles.map(cycle => cycle.name)
 }
 
 fn find(scene: Scene, max_frames: Whole) -> Obstacle {

@@ -1,6 +1,6 @@
 // Tries each loop length in turn, shortest first.
 import ./lengths { Lengths }
-import ./numbers { Whole, max_number }
+import ./numbers { Positive, Whole, max_number }
 import ./plan { Plan }
 import ./rules {
   cycles_fit, farther_is_slower, has_loop, has_no_loop_between, is_workable, layer_fits, layers_fit,
@@ -77,10 +77,19 @@ pub fn shortest_past(scene: Scene, max_frames: Whole) -> Whole? {
 
   claim if result is none { has_no_loop_between(scene, max_frames + 1, horizon) }
 
-  for frames in max_frames + 1..min(max_frames * look_ahead, max_number) + 1 {
-    invariant has_no_loop_between(scene, max_frames + 1, frames - 1)
+  shortest_between(scene, max_frames + 1, min(max_frames * look_ahead, max_number))
+}
 
-    if plan_for(scene, frames) is not none { return frames }
+// Returns the length of the shortest loop that has from `shortest` to `longest` frames.
+pub fn shortest_between(scene: Scene, shortest: Positive, longest: Whole) -> Whole? {
+  claim never panics
+  claim if result is some(frames) { shortest <= frames <= longest and has_loop(scene, frames) }
+  claim has_no_loop_between(scene, shortest, (result else longest + 1) - 1)
+
+  for frames in shortest..longest + 1 {
+    invariant has_no_loop_between(scene, shortest, frames - 1)
+
+    if slowest_plan(scene, frames) is not none { return frames }
   }
 
   none
@@ -95,7 +104,7 @@ pub fn longest_before(scene: Scene, min_frames: Whole) -> Whole? {
   for frames in reverse 1..min_frames {
     invariant has_no_loop_between(scene, frames, min_frames - 1)
 
-    if plan_for(scene, frames) is not none { return frames }
+    if slowest_plan(scene, frames) is not none { return frames }
   }
 
   none
@@ -103,6 +112,20 @@ pub fn longest_before(scene: Scene, min_frames: Whole) -> Whole? {
 
 // Returns a loop of exactly this length, with the walk's timing as close as it can be.
 fn plan_for(scene: Scene, frames: Whole) -> Plan? {
+  claim if result is some(found) { is_workable(scene, found) and found.frames == frames }
+  claim if result is none {
+    every other: Plan {
+      if other.frames == frames { not is_workable(scene, other) }
+    }
+  }
+
+  slowest = try slowest_plan(scene, frames)
+  courses = courses_of(scene, frames, slowest.steps(scene.walk))
+  Plan { ..slowest, scrolls: closest_scrolls(courses, slowest.scrolls) }
+}
+
+// The same, with every layer as slow as it can be. That's enough to tell whether there's a loop.
+fn slowest_plan(scene: Scene, frames: Whole) -> Plan? {
   claim if result is some(found) { is_workable(scene, found) and found.frames == frames }
   claim if result is none {
     every other: Plan {
@@ -121,12 +144,12 @@ fn plan_for(scene: Scene, frames: Whole) -> Plan? {
     if walk_frames % scene.walk.steps != 0 { continue }
     steps = frames / walk_frames * scene.walk.steps
     cycle_frames = try fit_cycles(scene.cycles, frames)
-    courses = scene.layers.map(layer => course_of(layer, scene.walk, frames, steps))
+    courses = courses_of(scene, frames, steps)
 
     // Finding the slowest scrolls can mean trying every width of every layer, so that comes last.
     if not (may_be_in_order(courses) and each_is_possible(courses)) { continue }
-    slowest = slowest_scrolls(courses) else continue
-    return Plan { frames, walk_frames, scrolls: closest_scrolls(courses, slowest), cycle_frames }
+    scrolls = slowest_scrolls(courses) else continue
+    return Plan { frames, walk_frames, scrolls, cycle_frames }
   }
 
   none
@@ -149,6 +172,10 @@ fn fit_cycles(cycles: [Cycle], frames: Whole) -> List<Whole>? {
   }
 
   lengths
+}
+
+pub fn courses_of(scene: Scene, frames: Whole, steps: Whole) -> List<Course> {
+  scene.layers.map(layer => course_of(layer, scene.walk, frames, steps))
 }
 
 // A new speed costs the animator nothing, a new width means resizing artwork, and a new stride
