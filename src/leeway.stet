@@ -69,6 +69,16 @@ pub fn Leeway.locked(value: Fraction) -> Leeway {
   Leeway { low: value, wanted: value, high: value }
 }
 
+pub fn Leeway.has(self, number: Fraction) -> Bool {
+  claim result == @allows(number.numerator, number.denominator)
+
+  not number.is_below(@low) and not @high.is_below(number)
+}
+
+pub fn WholeLeeway.as_fractions(self) -> Leeway {
+  Leeway { low: Fraction(@low), wanted: Fraction(@wanted), high: Fraction(@high) }
+}
+
 // The allowed values that divide `total`, closest first. A tie goes to the smaller one.
 pub fn WholeLeeway.divisors_of(self, total: Whole) -> List<Whole> {
   claim every divisor in result { @allows(divisor) and total % divisor == 0 }

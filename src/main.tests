@@ -659,3 +659,46 @@ test "no stretch takes a walk under 2 frames, or a speed to 0 or past a million"
     ) == [cannot_fit("ground")]
   })
 }
+
+test "she's advised how to bend the country walk to 6s..10s" with scenarios {
+  with_tool(() => {
+    expect with_length("6s..10s {each("", "--csv", "--pick 2")}", country_walk) == CommandResult {
+      exit_code: 1,
+      stderr: told([
+        "no loop has 144 to 240 frames",
+        "the nearest longer loop has 384 frames",
+        "192 frames would do with these changes:",
+        "let hills speed go to 3 (+50%)",
+      ]),
+    }
+  })
+}
+
+test "the advice spares the walk, even where a new stride would be the smaller change"
+    with scenarios {
+  with_tool(() => {
+    expect advice_for("8s", "walk: frames 24, stride 180 ~ 3%\nground road: width 1920 ~ 5%\n")
+      == ["192 frames would do with these changes:", "let road width go to 1483 (-22.76%)"]
+  })
+}
+
+test "the changes come in the scene's order and words" with scenarios {
+  scene = """
+    cycle bird: frames 7 ~ 7..8
+    layer fence: width 2000 ~ 1, speed 11
+    ground path: width 200
+    layer hills: width 1000 ~ 1, speed 11 ~ 1
+    walk: frames 24 ~ 1, stride 120 ~ 1
+    """
+  with_tool(() => {
+    expect advice_for("22", scene) == [
+      "22 frames would do with these changes:",
+      "let walk frames go to 22 (-8.33%)",
+      "let walk stride go to 100 (-16.67%)",
+      "let fence width go to 242 (-87.9%)",
+      "let hills width go to 199 (-80.1%)",
+      "let hills speed go to 9 1/22 (-17.77%)",
+      "let bird frames go to 11 (+57.14%)",
+    ]
+  })
+}

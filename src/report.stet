@@ -35,8 +35,9 @@ fn overview_row(scene: Scene, plan: Plan, number: Int) -> List<Text> {
   claim result[1] == "{plan.frames}" and result[3] == "{plan.frames / plan.step_frames(scene.walk)}"
 
   bent = changes(scene, plan)
-  largest = match bent.max_by(change => change.percent().abs()) {
-    some(change) => "{change.name} {change.quantity.name} {change.percent_text()}"
+  largest = match bent.max_by(change => percent(change.wanted, change.actual).abs()) {
+    some(change) =>
+      "{change.name} {change.quantity.name} {percent_text(change.wanted, change.actual)}"
     none => "none"
   }
 
@@ -130,7 +131,7 @@ pub fn artwork_tasks(scene: Scene, plan: Plan) -> List<Text> {
 
 fn Change.task_text(self) -> Text? {
   task = try @quantity.task
-  "{task} {@name} from {@wanted} to {@actual} {@quantity.unit} ({@percent_text()})."
+  "{task} {@name} from {@wanted} to {@actual} {@quantity.unit} ({percent_text(@wanted, @actual)})."
 }
 
 // A sentence for each layer that won't look as fast as it is, nearest first.
@@ -216,13 +217,15 @@ fn Change.whole(name: Str, quantity: Quantity, wanted: Whole, actual: Whole) -> 
 }
 
 // A value of 0 is always locked, so this never divides by it.
-fn Change.percent(self) -> F64 { (@actual.to_float() / @wanted.to_float() - 1.0) * 100.0 }
+fn percent(wanted: Fraction, actual: Fraction) -> F64 {
+  (actual.to_float() / wanted.to_float() - 1.0) * 100.0
+}
 
-fn Change.percent_text(self) -> Text {
-  size = @percent().abs().to_fixed(2).without_trailing_zeros()
+pub fn percent_text(wanted: Fraction, actual: Fraction) -> Text {
+  size = percent(wanted, actual).abs().to_fixed(2).without_trailing_zeros()
   if size == "0" {
     "under 0.01%"
-  } else if @actual.is_below(@wanted) {
+  } else if actual.is_below(wanted) {
     "-{size}%"
   } else {
     "+{size}%"

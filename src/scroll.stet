@@ -101,6 +101,25 @@ pub fn slowest(widths: WholeLeeway, least: Natural, slow_enough: Natural = 0) ->
   best
 }
 
+// Returns the scroll that moves furthest, among those that move no further than `most`.
+pub fn fastest(widths: WholeLeeway, most: Natural) -> Scroll {
+  claim widths.allows(result.width) and result.travel() <= most
+
+  var best = Scroll { width: widths.high, repeats: most / widths.high }
+  var repeats = best.repeats
+
+  // Narrower artwork only helps if it takes more repeats, so this skips to the next width that
+  // does.
+  while best.distance() < most {
+    width = most / (repeats + 1)
+    if width < widths.low { break }
+    repeats = most / width
+    if width * repeats > best.distance() { best = Scroll { width, repeats } }
+  }
+
+  best
+}
+
 // Returns the scroll that's closest to what was wanted, among those that move at least as far as
 // `floor` and no further than `most`.
 pub fn Course.closest(self, floor: Scroll, most: Int) -> Scroll {

@@ -16,6 +16,12 @@ test "the slowest scroll may need another width" {
   expect slowest(leeway.read_whole("100"), 301) == Scroll { width: 100, repeats: 4 }
 }
 
+test "so may the fastest" {
+  expect fastest(leeway.read_whole("100 ~ 5"), 290) == Scroll { width: 96, repeats: 3 }
+  expect fastest(leeway.read_whole("100"), 299) == Scroll { width: 100, repeats: 2 }
+  expect fastest(leeway.read_whole("100 ~ 5"), 94).repeats == 0
+}
+
 test "the spared value bends only as far as it has to" {
   expect course("100 ~ 10", "4 ~ 10%", 24).best() == Scroll { width: 100, repeats: 1 }
   expect course("100 ~ 10", "4 ~ 2%", 24).best() == Scroll { width: 97, repeats: 1 }

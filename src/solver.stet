@@ -225,7 +225,7 @@ fn each_is_possible(courses: [Course]) -> Bool {
 
 // Works from the horizon forward, and moves each layer as little as it can while it outruns the
 // one behind. That leaves the most room for the nearer layers, so if this fails, nothing fits.
-fn slowest_scrolls(courses: [Course]) -> List<Scroll>? {
+pub fn slowest_scrolls(courses: [Course]) -> List<Scroll>? {
   claim if result is some(found) { follows(courses, found) }
   claim if result is none {
     every other: List<Scroll> { not follows(courses, other) }
