@@ -1,6 +1,7 @@
 // These tests run the real main on a simulated machine.
 import random
 import server/scenarios { CommandResult, run_command, start_command, write_file }
+import ./bending
 import ./model
 import ./printout { warning }
 import ./worlds { Scale, World }
@@ -701,4 +702,72 @@ test "the changes come in the scene's order and words" with scenarios {
       "let bird frames go to 11 (+57.14%)",
     ]
   })
+}
+
+// Checks all that she's told against the models, and then follows the advice. It returns the lines
+// after the nearest loops.
+fn expect_advice(world: World, shortest: Int, longest: Int) -> List<Text> {
+  length = "{shortest}..{longest}"
+  span = if shortest == longest { "{shortest}" } else { "{shortest} to {longest}" }
+  var expected: List<Text> = ["no loop has {span} frames"]
+  if model.answers_between(world, 1, shortest - 1).last() is some(shorter) {
+    expected.push("the nearest shorter loop has {shorter.frames} frames")
+  }
+
+  if model.shortest_length(world, 100 * longest, from: longest + 1) is some(longer) {
+    expected.push("the nearest longer loop has {longer} frames")
+  }
+
+  printed = with_length(length, world.written())
+  best = bending.best_between(world, shortest, longest) else {
+    line = cannot_fit(bending.misfit(world, shortest, longest))
+    expect printed == CommandResult { exit_code: 1, stderr: told(expected + [line]) }
+    return [line]
+  }
+
+  expected.push("{best.frames} frames would do with these changes:")
+  changes =
+    printed.stderr.lines()[expected.size..].map(line => copy line.trim_prefix("cleanloop: "))
+  expect printed == CommandResult { exit_code: 1, stderr: told(expected + changes) }
+  (stretched, price) = printout.follow_advice(world, changes)
+  expect (world.written(), price) == (world.written(), best.price)
+  expect with_length("{length} --no-sheet", stretched).stdout
+    .contains("\nLoop 1: {best.frames} frames, ")
+  changes
+}
+
+fn advice_on_random_scenes(seed: u64, scale: Scale, count: Int) -> List<List<Text>> {
+  var rng = random.new(seed), all = List<List<Text>>()
+  while all.size < count {
+    world = if rng.below(3) == 0 {
+      worlds.random_world(edit rng, scale)
+    } else {
+      worlds.crowded_world(edit rng, scale)
+    }
+
+    shortest = 2 + rng.below(min(world.longest, 100))
+    longest = shortest + rng.below(6)
+    if model.shortest_length(world, longest, from: shortest) is not none { continue }
+    all.push(expect_advice(world, shortest, longest))
+  }
+
+  all
+}
+
+test "the advice is as good as the model's, and following it finds a loop" with scenarios {
+  set_time_limit(120s)
+  (scale, count) = each((Scale.small, 1_000), (Scale.large, 300))
+  with_tool(() => {
+    all = advice_on_random_scenes(6, scale, count)
+    expect all.count(lines => lines.size >= 5) >= 20
+    for kind in ["walk frames", "walk stride", " width ", " speed ", "let flip", "walk can't"] {
+      expect all.count(lines => lines.any(line => line.contains(kind))) >= 5
+    }
+
+    for part in ["strip", "flip"] { expect all.count(lines => lines[0].starts_with(part)) >= 5 }
+  })
+}
+
+test "it also is for fresh scenes" (seed: u64) with scenarios {
+  with_tool(() => { _ = advice_on_random_scenes(seed, :small, 3) })
 }

@@ -96,9 +96,9 @@ fn has_room(world: World, frames: Int, steps: Int) -> Bool {
 
 // Trying every fit is too slow for the lengths past a scene's limit, so this only asks whether
 // there's one. `compare` checks it against `answers`.
-pub fn shortest_length(world: World, longest: Int) -> Int? {
+pub fn shortest_length(world: World, longest: Int, from: Int = 1) -> Int? {
   walks = world.walk.wholes().filter(walk => walk % world.steps == 0)
-  for frames in 1..=longest {
+  for frames in from..=longest {
     fits =
       walks.any(walk => frames % walk == 0 and has_room(world, frames, frames / walk * world.steps))
     if fits and world.flipbooks.all(book => not divisors(book.frames, frames).is_empty()) {

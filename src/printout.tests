@@ -1,5 +1,6 @@
 // Reads what the command printed for a random scene, as an animator would, and checks each figure
 // against the model's loops. It uses none of the program's code.
+import ./bending { Price, Word }
 import ./model { Answer }
 import ./worlds { Choice, World, unit }
 
@@ -239,4 +240,58 @@ pub fn expect_report(world: World, listed: [Answer], pick: Int, output: Str) {
   expect parts[6] == sheet_lines(world, answer)
   expect parts[7]
     == ["Export frames 1 to {answer.frames}. Frame {answer.frames + 1} would be frame 1 again."]
+}
+
+// Reads a number such as "3", "2.5", "1/3" or "3 1/3".
+fn read_ratio(text: Str) -> Ratio? {
+  (before, some(after)) = text.cut('/') else {
+    (whole, decimals) = text.cut('.')
+    return Ratio(try "{whole}{decimals else ""}".to_int(), Int(10).pow((decimals else "").size))
+  }
+
+  below = try after.to_int()
+  (whole, some(part)) = before.cut(' ') else return Ratio(try before.to_int(), below)
+  Ratio((try whole.to_int()) * below + (try part.to_int()), below)
+}
+
+// The lines of advice that haven't been read yet, and the price of those that have.
+data Advice { lines: List<Text>, price: Price = Price {} }
+
+// If the next line is about this value, this writes its number into the value's range.
+fn Advice.follow(edit self, name: Str, word: Word, edit choice: Choice) {
+  line = copy @lines.first() else return
+  rest = line.strip_prefix("let {name} {word.name} go to ") else return
+  @lines.remove(0)
+  (number, percent) = rest.cut_text(" (")
+  to = read_ratio(number) else panic("{number} isn't a number")
+  expect number == "{to}"
+  expect percent?.strip_suffix(")") is some(shown)
+    and bend(name, word.name, choice, to).is_shown_as(shown)
+
+  price = bending.price_of(name, word, choice, to.above, to.below) else panic("{line}: it's locked")
+  expect price != Price {}
+  @price = @price.plus(price)
+
+  (low, high) = bending.ends_of(choice, word)
+  is_lower = to.above * unit < low * to.below
+  range = if is_lower { "{number}..{Ratio(high, unit)}" } else { "{Ratio(low, unit)}..{number}" }
+  choice.written = "{Ratio(choice.wanted, unit)} ~ {range}"
+}
+
+// Returns the scene as she'd write it after following the advice, and the price of that.
+pub fn follow_advice(take world: World, lines: [Text]) -> (Text, Price) {
+  var advice = Advice { lines }
+  advice.follow("walk", :frames, edit world.walk)
+  advice.follow("walk", :stride, edit world.strips[world.ground].rate)
+  for i, edit strip in world.strips {
+    advice.follow(strip.name, :width, edit strip.width)
+    if i != world.ground { advice.follow(strip.name, :speed, edit strip.rate) }
+  }
+
+  for edit flipbook in world.flipbooks {
+    advice.follow(flipbook.name, :frames, edit flipbook.frames)
+  }
+
+  expect advice.lines == []
+  (world.written(), advice.price)
 }

@@ -113,6 +113,31 @@ pub fn random_world(edit rng: random.Rng, scale: Scale) -> World {
   World { walk, steps, strips, ground, flipbooks, longest: scale.longest }
 }
 
+// The same with more layers, in any order, whose ranges are narrow but seldom locked. So a loop
+// needs many changes, and the layers have to push each other aside.
+pub fn crowded_world(edit rng: random.Rng, scale: Scale) -> World {
+  var world = random_world(edit rng, scale)
+  for i in world.strips.size..4 + rng.below(4) {
+    pixels = 2 + rng.below(scale.width * 4)
+    sixths = 2 + rng.below(24)
+    speed = sixths * sixth
+    at = rng.below(i + 1)
+    if at <= world.ground { world.ground += 1 }
+    world.strips.insert(at, Strip {
+      name: "strip{i}",
+      width: random_choice(edit rng, unit, pixels, 2, 1),
+      rate: Choice {
+        low: speed - 1,
+        wanted: speed,
+        high: speed + 1,
+        written: "{sixths}/6 ~ 1/{unit}",
+      },
+    })
+  }
+
+  world
+}
+
 pub fn World.written(self) -> Text {
   var text =
     "walk: frames {@walk.written}, steps {@steps}, stride {@strips[@ground].rate.written}\n"
