@@ -6,10 +6,12 @@ import ./numbers { Whole }
 import ./obstacle
 import ./plan { Plan }
 import ./report
-import ./rules { has_no_loop_between }
+import ./rules { cycles_fit, has_loop, has_no_loop_between, is_workable, walk_fits }
 import ./scene { Cycle, Scene, Walk }
 import ./solver
 import ./stretch { Stretch, Value }
+
+type Advice = changes(frames: Whole, List<Stretch>) | misfit(name: Text)
 
 // A loop that her ranges could be stretched to take in.
 data Proposal { plan: Plan, cost: Cost }
@@ -27,20 +29,57 @@ pub fn explain(scene: Scene, asked: Lengths) -> List<Text> {
     lines.push("the nearest longer loop has {frames} frames")
   }
 
-  if obstacle.first_misfit(stretch.loosened(scene), asked) is some(name) {
-    lines.push("{name} can't fit however far the unlocked values bend")
-  } else {
-    plan = cheapest_plan(scene, asked) else panic("every part was found to fit")
-    lines.push("{plan.frames} frames would do with these changes:")
-    for needed in stretch.needed_for(scene, plan) { lines.push(advice_text(scene, needed)) }
+  match advise(scene, asked) {
+    :misfit(name) => lines.push("{name} can't fit however far the unlocked values bend")
+    :changes(frames, changes) => {
+      lines.push("{frames} frames would do with these changes:")
+      for change in changes { lines.push(advice_text(scene, change)) }
+    }
   }
 
   lines
 }
 
-fn advice_text(scene: Scene, needed: Stretch) -> Text {
-  percent = report.percent_text(stretch.range_of(scene, needed.value).wanted, needed.to)
-  "let {words_for(scene, needed.value)} go to {needed.to} ({percent})"
+fn advise(scene: Scene, asked: Lengths) -> Advice {
+  // If she makes the changes, there's a loop of a length that she asked for.
+  claim if result is :changes(frames, changes) {
+    asked.has(frames) and every edited: Scene {
+      if stretch.takes_in(edited, scene, changes) { has_loop(edited, frames) }
+    }
+  }
+
+  claim if result is :changes(_, changes) {
+    every change in changes { change.is_allowed(scene) }
+  }
+
+  // She's told that bending can't help only if it can't.
+  claim if result is :misfit(_) {
+    every edited: Scene, plan: Plan {
+      if stretch.bends_only_unlocked(edited, scene) and is_workable(edited, plan) {
+        not asked.has(plan.frames)
+      }
+    }
+  }
+
+  loose = stretch.loosened(scene)
+  prove every edited: Scene, plan: Plan {
+    if stretch.bends_only_unlocked(edited, scene) and is_workable(edited, plan) {
+      is_workable(loose, plan)
+    }
+  } by {
+    stretch.no_bending_goes_further(scene, edited, plan)
+  }
+
+  if obstacle.first_misfit(loose, asked) is some(name) { return :misfit(name) }
+  plan = cheapest_plan(scene, loose, asked) else panic("every part was found to fit")
+  :changes(plan.frames, stretch.needed_for(scene, plan))
+}
+
+fn advice_text(scene: Scene, change: Stretch) -> Text {
+  proved require change.is_allowed(scene)
+
+  percent = report.percent_text(stretch.range_of(scene, change.value).wanted, change.to)
+  "let {words_for(scene, change.value)} go to {change.to} ({percent})"
 }
 
 fn words_for(scene: Scene, value: Value) -> Text {
@@ -54,12 +93,22 @@ fn words_for(scene: Scene, value: Value) -> Text {
 }
 
 // Tries each timing of the walk, in each length that it divides.
-fn cheapest_plan(scene: Scene, asked: Lengths) -> Plan? {
-  loose = stretch.loosened(scene)
+fn cheapest_plan(scene: Scene, loose: Scene, asked: Lengths) -> Plan? {
+  proved require loose == stretch.loosened(scene)
+  claim if result is some(plan) { is_workable(loose, plan) and asked.has(plan.frames) }
+
   var best: Proposal? = none
   for walk_frames in timings(scene.walk, loose.walk, asked.longest) {
+    invariant if best is some(found) {
+      is_workable(loose, found.plan) and asked.has(found.plan.frames)
+    }
+
     // A longer loop has finer steps of speed, so it's likelier to rule the others out early.
     for plays in reverse asked.shortest.ceil_div(walk_frames)..asked.longest / walk_frames + 1 {
+      invariant if best is some(found) {
+        is_workable(loose, found.plan) and asked.has(found.plan.frames)
+      }
+
       frames = plays * walk_frames
       better = proposal_for(scene, loose, walk_frames, frames, price => beats(price, frames, best))
       if better is not none { best = better }
@@ -71,6 +120,8 @@ fn cheapest_plan(scene: Scene, asked: Lengths) -> Plan? {
 
 // Her own timings come first, since a loop that keeps one can rule out all the others.
 fn timings(asked: Walk, loose: Walk, longest: Whole) -> List<Whole> {
+  claim every length in result { loose.frames.allows(length) and length % loose.steps == 0 }
+
   var found = List<Whole>()
   for length in loose.frames.low..min(loose.frames.high, longest) + 1 {
     if length % loose.steps == 0 { found.push(length) }
@@ -97,6 +148,11 @@ fn proposal_for(
   frames: Whole,
   can_afford: fn(Cost) -> Bool,
 ) -> Proposal? {
+  proved require loose == stretch.loosened(scene), walk_fits(loose.walk, walk_frames, frames)
+  claim if result is some(found) {
+    is_workable(loose, found.plan) and found.plan.frames == frames
+  }
+
   retiming = cost.of_whole(:walk, scene.walk.frames, walk_frames)
   if not can_afford(retiming) { return none }
   (cycle_frames, cycles_cost) = try cheapest_cycles(scene.cycles, loose.cycles, frames)
@@ -113,6 +169,13 @@ fn proposal_for(
 }
 
 fn cheapest_cycles(asked: [Cycle], loose: [Cycle], frames: Whole) -> (List<Whole>, Cost)? {
+  proved require loose.size == asked.size
+  proved require every i, cycle in asked {
+    loose[i].frames.allows(cycle.frames.low) and loose[i].frames.allows(cycle.frames.high)
+  }
+
+  claim if result is some((found, _)) { cycles_fit(loose, found, frames) }
+
   var lengths = List<Whole>(), total = Cost.zero()
   for i, cycle in asked {
     length = cycle.frames.divisors_of(frames).first()

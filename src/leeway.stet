@@ -35,6 +35,16 @@ pub spec fn Leeway.is_locked(self) -> Bool { @low == @wanted and @high == @wante
 
 pub spec fn WholeLeeway.is_locked(self) -> Bool { @low == @high }
 
+// A range may be written with a ~, as in "2 ~ 0", and still hold just one number.
+pub spec fn Leeway.holds_one_number(self) -> Bool {
+  @low.is_exactly(@high.numerator, @high.denominator)
+}
+
+pub spec fn Leeway.covers(self, other: Leeway) -> Bool {
+  @allows(other.low.numerator, other.low.denominator)
+    and @allows(other.high.numerator, other.high.denominator)
+}
+
 // Whether `low` and `high` are exactly the ends that the text after a ~ asks for.
 spec fn are_written_ends(low: Fraction, high: Fraction, wanted: Fraction, bend: Str) -> Bool {
   if bend.cut_text("..") is (from, some(to)) {
@@ -74,6 +84,8 @@ pub fn Leeway.has(self, number: Fraction) -> Bool {
 
   not number.is_below(@low) and not @high.is_below(number)
 }
+
+pub fn WholeLeeway.has(self, number: Whole) -> Bool { @low <= number <= @high }
 
 pub fn WholeLeeway.as_fractions(self) -> Leeway {
   Leeway { low: Fraction(@low), wanted: Fraction(@wanted), high: Fraction(@high) }

@@ -24,7 +24,34 @@ pub Lengths is Shown {
   }
 }
 
+// A tick is a part of a frame that's small enough for any written time to be a whole number of
+// them.
+spec fn ticks_per_frame(fps: Fraction) -> Int { 1_000_000 * fps.denominator }
+
+spec fn ticks_in(time: Str, fps: Fraction) -> Int {
+  match time.strip_suffix("s") {
+    some(seconds) => (Seconds.read(seconds)?.units else 0) * fps.numerator
+    none => (time.parse_digits(10) else 0) * ticks_per_frame(fps)
+  }
+}
+
 pub fn read(text: Str, fps: Fraction) -> Lengths {
+  // A range holds just the whole frames inside it.
+  claim if succeeds and text.cut_text("..") is (from, some(to)) {
+    every frames: Int {
+      result.has(frames)
+        == (ticks_in(from, fps) <= frames * ticks_per_frame(fps) <= ticks_in(to, fps))
+    }
+  }
+
+  // A single time goes to the nearest frame, and a half goes up.
+  claim if succeeds and text.cut_text("..") is (_, none) {
+    result.shortest == result.longest
+      and (2 * result.shortest - 1) * ticks_per_frame(fps)
+        <= 2 * ticks_in(text, fps)
+        < (2 * result.shortest + 1) * ticks_per_frame(fps)
+  }
+
   (from, some(to)) = text.cut_text("..") else {
     frames = in_range(read_frames(text, fps, :half_up))
     return Lengths { shortest: frames, longest: frames }

@@ -5,7 +5,7 @@
 // until it's known to meet its bound, and then no other distance can do better.
 import ./cost { Cost, Kind }
 import ./numbers { Natural }
-import ./scroll { Course, Scroll, fastest, max_distance, slowest }
+import ./scroll { Course, Distance, Scroll, fastest, max_distance, slowest }
 import ./solver
 import ./stretch
 
@@ -32,6 +32,8 @@ type Search { asked: List<Course>, loose: List<Course>, spans: List<List<Span>> 
 // Returns none if the layers can't fit however they're stretched, or as soon as it's clear that
 // they'd cost more than `can_afford` allows.
 pub fn cheapest(asked: [Course], loose: [Course], can_afford: fn(Cost) -> Bool) -> Lineup? {
+  claim if result is some(found) { solver.follows(loose, found.scrolls) }
+
   floors = try solver.slowest_scrolls(loose)
   var search = Search { asked, loose, spans: asked.map(_ => List<Span>()) }
   for layer in reverse 0..asked.size {
@@ -54,6 +56,7 @@ pub fn cheapest(asked: [Course], loose: [Course], can_afford: fn(Cost) -> Bool) 
     most = scrolls[layer].distance() - 1
   }
 
+  if not solver.are_followed_by(loose, scrolls) { panic("every span is within the loose ranges") }
   Lineup { scrolls, cost: search.bound(0, max_distance) }
 }
 
@@ -125,7 +128,7 @@ fn Search.add_span(edit self, layer: Size, least: Natural, most: Int) {
   scroll = promising_scroll(course, @loose[layer], least, most) else return
 
   // If both values have to change, another width may let the rate come closer to its range.
-  is_resized = not (course.width.low <= scroll.width <= course.width.high)
+  is_resized = not course.width.has(scroll.width)
   hoped_for = if is_resized and least > course.most_distance() {
     least
   } else if is_resized and most < course.least_distance() {
@@ -149,7 +152,7 @@ fn Search.insert(edit self, layer: Size, take span: Span) {
 
 // Chooses among the scrolls from `least` to `most` whose width costs least. If they're too fast it
 // returns the slowest, and otherwise the fastest, which leaves the most room behind it.
-fn promising_scroll(asked: Course, loose: Course, least: Natural, most: Natural) -> Scroll? {
+fn promising_scroll(asked: Course, loose: Course, least: Distance, most: Distance) -> Scroll? {
   is_too_fast = least > asked.most_distance()
   unresized = if is_too_fast { slowest(asked.width, least) } else { fastest(asked.width, most) }
   if least <= unresized.distance() <= most { return unresized }

@@ -771,3 +771,19 @@ test "the advice is as good as the model's, and following it finds a loop" with 
 test "it also is for fresh scenes" (seed: u64) with scenarios {
   with_tool(() => { _ = advice_on_random_scenes(seed, :small, 3) })
 }
+
+test "a change of speed beats another change of the same size, even in a longer loop"
+    with scenarios {
+  scene = """
+    walk: frames 24, stride 120
+    ground path: width 240
+    layer hills: width 96, speed 2 ~ 1.5..2
+    cycle bird: frames 60 ~ 54..72
+    """
+  with_tool(() => {
+    expect advice_for("48", scene)
+      == ["48 frames would do with these changes:", "let bird frames go to 48 (-20%)"]
+    expect advice_for("48..72", scene)
+      == ["72 frames would do with these changes:", "let hills speed go to 1 1/3 (-33.33%)"]
+  })
+}

@@ -5,7 +5,7 @@ import ./leeway { Leeway }
 import ./lengths { Lengths }
 import ./numbers { Whole }
 import ./plan { Plan }
-import ./rules { has_loop, has_no_loop, is_workable, layer_fits, walk_fits }
+import ./rules { has_loop, has_no_loop, has_no_loop_between, is_workable, layer_fits, walk_fits }
 import ./scene { Layer, Scene, Walk }
 import ./scroll { Scroll }
 import ./solver
@@ -36,14 +36,38 @@ pub fn explain(scene: Scene, max_frames: Whole) -> Text {
 // Names the first of the walk and the parts that can't fit with those before it, in a loop of any
 // length that she asked for. It returns none if the whole scene has such a loop.
 pub fn first_misfit(scene: Scene, asked: Lengths) -> Text? {
+  claim (result is not none) == has_no_loop_between(scene, asked.shortest, asked.longest)
+
   count = try fewest_parts_with_no_loop(scene, asked)
   if count == 0 { "walk" } else { part_names(scene)[count - 1] }
 }
 
 fn fewest_parts_with_no_loop(scene: Scene, asked: Lengths) -> Size? {
+  claim (result is not none) == has_no_loop_between(scene, asked.shortest, asked.longest)
+  claim if result is some(count) {
+    count <= scene.layers.size + scene.cycles.size
+      and has_no_loop_between(first_parts(scene, count), asked.shortest, asked.longest)
+      and (count == 0
+        or not has_no_loop_between(first_parts(scene, count - 1), asked.shortest, asked.longest))
+  }
+
   // Adding a part can't make a shorter loop work, so each search starts where the last one ended.
   var frames = asked.shortest
   for count in 0..scene.layers.size + scene.cycles.size + 1 {
+    invariant asked.has(frames)
+    invariant if count == 0 {
+      frames == asked.shortest
+    } else {
+      has_loop(first_parts(scene, count - 1), frames)
+        and has_no_loop_between(first_parts(scene, count - 1), asked.shortest, frames - 1)
+    }
+
+    spec parts = first_parts(scene, count)
+    proof fewer_parts_loop_too(parts, scene)
+    if count > 0 {
+      proof fewer_parts_loop_too(first_parts(scene, count - 1), parts)
+    }
+
     frames =
       solver.shortest_between(first_parts(scene, count), frames, asked.longest) else return count
   }
@@ -148,6 +172,7 @@ fn can_gain(nearer: Layer, farther: Layer, walk: Walk, length: Whole) -> Bool {
 }
 
 fn first_parts(scene: Scene, count: Size) -> Scene {
+  claim never panics
   claim result.walk == scene.walk
   claim result.layers == scene.layers[..min(count, scene.layers.size)]
   claim result.cycles == scene.cycles[..(count - scene.layers.size).clamp(0, scene.cycles.size)]

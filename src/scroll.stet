@@ -6,6 +6,8 @@ import ./numbers { Natural, Whole, max_number }
 // The highest speed, kept up for the longest loop.
 pub const max_distance = max_number * max_number
 
+pub type Distance = Int where 0 <= it <= max_distance
+
 pub data Scroll { width: Whole, repeats: Natural }
 
 // How far the layer moves in the whole loop.

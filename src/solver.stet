@@ -1,6 +1,6 @@
 // Tries each loop length in turn, shortest first.
 import ./lengths { Lengths }
-import ./numbers { Positive, Whole, max_number }
+import ./numbers { Fraction, Positive, Whole, max_number }
 import ./plan { Plan }
 import ./rules {
   cycles_fit, farther_is_slower, has_loop, has_no_loop_between, is_workable, layer_fits, layers_fit,
@@ -121,6 +121,10 @@ fn plan_for(scene: Scene, frames: Whole) -> Plan? {
 
   slowest = try slowest_plan(scene, frames)
   courses = courses_of(scene, frames, slowest.steps(scene.walk))
+  prove every i in 0..courses.size { slowest.scrolls[i].travel() <= scroll.max_distance } by {
+    scroll.distances_between_are_allowed(courses[i], slowest.scrolls[i])
+  }
+
   Plan { ..slowest, scrolls: closest_scrolls(courses, slowest.scrolls) }
 }
 
@@ -175,6 +179,11 @@ fn fit_cycles(cycles: [Cycle], frames: Whole) -> List<Whole>? {
 }
 
 pub fn courses_of(scene: Scene, frames: Whole, steps: Whole) -> List<Course> {
+  claim every scrolls: List<Scroll> {
+    follows(result, scrolls)
+      == (layers_fit(scene, scrolls, frames, steps) and farther_is_slower(scrolls))
+  }
+
   scene.layers.map(layer => course_of(layer, scene.walk, frames, steps))
 }
 
@@ -191,10 +200,27 @@ pub fn course_of(layer: Layer, walk: Walk, frames: Whole, steps: Whole) -> Cours
   }
 }
 
-spec fn follows(courses: [Course], scrolls: [Scroll]) -> Bool {
+pub spec fn follows(courses: [Course], scrolls: [Scroll]) -> Bool {
   scrolls.size == courses.size
     and farther_is_slower(scrolls)
     and every i in 0..courses.size { courses[i].allows(scrolls[i]) }
+}
+
+// A check for scrolls that some other search has found.
+pub fn are_followed_by(courses: [Course], scrolls: [Scroll]) -> Bool {
+  claim result == follows(courses, scrolls)
+
+  if scrolls.size != courses.size { return false }
+  for i, course in courses {
+    invariant follows(courses[..i], scrolls[..i])
+
+    distance = scrolls[i].distance()
+    if not course.width.has(scrolls[i].width) { return false }
+    if not course.rate.has(Fraction(distance, course.count)) { return false }
+    if i > 0 and distance >= scrolls[i - 1].distance() { return false }
+  }
+
+  true
 }
 
 // Whether each layer could outrun the one behind if artwork came in any width.

@@ -1,8 +1,11 @@
 // How the animator's ranges may be stretched to take in a loop that they don't allow.
+part proofs/stretch
+
 import ./cost
 import ./leeway { Leeway, WholeLeeway }
 import ./numbers { Fraction, Positive, Whole, max_number }
 import ./plan { Plan }
+import ./rules { is_workable }
 import ./scene { Cycle, Layer, Scene, Walk }
 
 // A value in a scene, by its layer's or its cycle's position. The ground's rate is the walk's
@@ -12,21 +15,102 @@ pub type Value = walk_frames | width(Size) | rate(Size) | cycle_frames(Size)
 // A change that stretches one value's range to take in one number.
 pub data Stretch { value: Value, to: Fraction }
 
+pub spec fn has_value(scene: Scene, value: Value) -> Bool {
+  match value {
+    :walk_frames => true
+    :width(i) | :rate(i) => i < scene.layers.size
+    :cycle_frames(i) => i < scene.cycles.size
+  }
+}
+
+// Whether the scenes differ only in their ranges, as far as a loop can tell.
+pub spec fn has_same_parts(scene: Scene, other: Scene) -> Bool {
+  other.walk.steps == scene.walk.steps
+    and other.cycles.size == scene.cycles.size
+    and other.layers.size == scene.layers.size
+    and every i in 0..scene.layers.size {
+      (other.layers[i].pace is :ground) == (scene.layers[i].pace is :ground)
+    }
+}
+
+// Whether `edited` is the scene after she has made these changes. Its ranges may be wider still.
+pub spec fn takes_in(edited: Scene, scene: Scene, changes: [Stretch]) -> Bool {
+  has_same_parts(scene, edited)
+    and every value: Value {
+      if has_value(scene, value) { range_of(edited, value).covers(range_of(scene, value)) }
+    }
+    and every change in changes {
+      has_value(edited, change.value) and range_of(edited, change.value).has(change.to)
+    }
+}
+
+// Whether `edited` leaves each locked value alone. The others may have any ranges above 0.
+pub spec fn bends_only_unlocked(edited: Scene, scene: Scene) -> Bool {
+  has_same_parts(scene, edited) and every value: Value {
+    if has_value(scene, value) { may_become(range_of(scene, value), range_of(edited, value)) }
+  }
+}
+
+spec fn may_become(range: Leeway, edited: Leeway) -> Bool {
+  if range.holds_one_number() { range.covers(edited) } else { not edited.low.is_zero() }
+}
+
+// Whether the change is one that she may be advised to make.
+pub spec fn Stretch.is_allowed(self, scene: Scene) -> Bool {
+  has_value(scene, @value)
+    and not range_of(scene, @value).holds_one_number()
+    and 0 < @to.numerator <= 1_000_000 * @to.denominator
+}
+
 // A stretch for each value that the loop takes outside its range.
 pub fn needed_for(scene: Scene, plan: Plan) -> List<Stretch> {
-  values(scene)
-    .map(value => Stretch { value, to: number_in(scene, plan, value) })
-    .filter(each => not range_of(scene, each.value).has(each.to))
+  proved require is_workable(loosened(scene), plan)
+  claim every change in result { change.is_allowed(scene) }
+  claim every edited: Scene {
+    if takes_in(edited, scene, result) { is_workable(edited, plan) }
+  } by {
+    stretching_is_enough(scene, loosened(scene), edited, plan, result)
+  }
+
+  var changes = List<Stretch>()
+  all = values(scene)
+  for at, value in all {
+    invariant every change in changes { change.is_allowed(scene) }
+    invariant every done in all[..at] { is_provided_for(scene, plan, done, changes) }
+
+    to = number_in(scene, plan, value)
+    proof a_number_outside_is_allowed(scene, plan, value)
+    if not range_of(scene, value).has(to) { changes.push(Stretch { value, to }) }
+  }
+
+  prove every value: Value {
+    if has_value(scene, value) { all.has(value) }
+  }
+
+  changes
 }
 
 // In the order that the advice gives them.
 fn values(scene: Scene) -> List<Value> {
+  claim every value in result { has_value(scene, value) }
+  claim result.has(:walk_frames)
+  claim every i in 0..scene.layers.size { result.has(:width(i)) and result.has(:rate(i)) }
+  claim every i in 0..scene.cycles.size { result.has(:cycle_frames(i)) }
+
   var all: List<Value> = [:walk_frames]
   for i, layer in scene.layers {
+    invariant every done in 0..i {
+      if scene.layers[done].pace is :ground { all.has(:rate(done)) }
+    }
+
     if layer.pace is :ground { all.push(:rate(i)) }
   }
 
   for i, layer in scene.layers {
+    invariant every at, each in scene.layers {
+      if at < i or each.pace is :ground { all.has(:rate(at)) }
+    }
+
     all.push(:width(i))
     if layer.pace is not :ground { all.push(:rate(i)) }
   }
@@ -36,6 +120,9 @@ fn values(scene: Scene) -> List<Value> {
 }
 
 pub fn range_of(scene: Scene, value: Value) -> Leeway {
+  proved require has_value(scene, value)
+  claim never panics
+
   match value {
     :walk_frames => scene.walk.frames.as_fractions()
     :width(i) => scene.layers[i].width.as_fractions()
@@ -45,6 +132,9 @@ pub fn range_of(scene: Scene, value: Value) -> Leeway {
 }
 
 fn number_in(scene: Scene, plan: Plan, value: Value) -> Fraction {
+  claim result.numerator == total_in(plan, value)
+    and result.denominator == count_in(scene, plan, value)
+
   match value {
     :walk_frames => Fraction(plan.walk_frames)
     :width(i) => Fraction(plan.scrolls[i].width)
@@ -57,6 +147,14 @@ fn number_in(scene: Scene, plan: Plan, value: Value) -> Fraction {
 
 // The scene with every unlocked value free to go as far as it could ever be stretched.
 pub fn loosened(scene: Scene) -> Scene {
+  claim never panics
+  claim has_same_parts(scene, result)
+  claim every value: Value {
+    if has_value(scene, value) {
+      is_loosest(range_of(scene, value), range_of(result, value), floor_of(value))
+    }
+  }
+
   walk = Walk {
     frames: loosened_whole(scene.walk.frames, least: 2),
     steps: scene.walk.steps,
@@ -97,6 +195,11 @@ pub fn nearest_divisor(
   least: Positive,
   most: Positive,
 ) -> Whole? {
+  claim if result is some(n) { most / n * n >= least }
+  claim if result is some(n) and loose.allows(range.low) and loose.allows(range.high) {
+    loose.allows(n)
+  }
+
   // Each step skips to the next number that has a different count of multiples.
   var below = range.low - 1, above = range.high + 1
   while below >= loose.low and most / below * below < least { below = most / (most / below + 1) }

@@ -54,3 +54,19 @@ proof fn an_extreme_walk_gains_too(
   require 0 < quickest <= length <= slowest, gains(nearer, farther, walk, length)
   claim gains(nearer, farther, walk, quickest) or gains(nearer, farther, walk, slowest)
 }
+
+// A scene's loop is still one when the last of its layers and cycles are left out.
+proof fn fewer_parts_loop_too(fewer: Scene, scene: Scene) {
+  require fewer.walk == scene.walk
+  require fewer.layers.size <= scene.layers.size, fewer.layers == scene.layers[..fewer.layers.size]
+  require fewer.cycles.size <= scene.cycles.size, fewer.cycles == scene.cycles[..fewer.cycles.size]
+  claim every plan: Plan {
+    if is_workable(scene, plan) { has_loop(fewer, plan.frames) }
+  } by {
+    prove is_workable(fewer, Plan {
+      ..plan,
+      scrolls: plan.scrolls[..fewer.layers.size],
+      cycle_frames: plan.cycle_frames[..fewer.cycles.size],
+    })
+  }
+}

@@ -1,0 +1,165 @@
+// A loop that fits one scene fits any other whose ranges have each of its numbers.
+part of stretch
+
+// The number that the loop gives a value is `total_in` divided by `count_in`.
+spec fn total_in(plan: Plan, value: Value) -> Int {
+  match value {
+    :walk_frames => plan.walk_frames
+    :width(i) => if i < plan.scrolls.size { plan.scrolls[i].width } else { 0 }
+    :rate(i) => if i < plan.scrolls.size { plan.scrolls[i].travel() } else { 0 }
+    :cycle_frames(i) => if i < plan.cycle_frames.size { plan.cycle_frames[i] } else { 0 }
+  }
+}
+
+spec fn count_in(scene: Scene, plan: Plan, value: Value) -> Int {
+  :rate(i) = value else return 1
+  is_stride = i < scene.layers.size and scene.layers[i].pace is :ground
+  if is_stride { plan.frames / plan.walk_frames * scene.walk.steps } else { plan.frames }
+}
+
+spec fn keeps_to(scene: Scene, plan: Plan, value: Value) -> Bool {
+  has_value(scene, value)
+    and range_of(scene, value).allows(total_in(plan, value), count_in(scene, plan, value))
+}
+
+spec fn is_provided_for(scene: Scene, plan: Plan, value: Value, changes: [Stretch]) -> Bool {
+  keeps_to(scene, plan, value) or any change in changes {
+    change.value == value
+      and change.to.numerator == total_in(plan, value)
+      and change.to.denominator == count_in(scene, plan, value)
+  }
+}
+
+// The least number that a value can have in any loop, unless it's still.
+spec fn floor_of(value: Value) -> Fraction {
+  match value {
+    :walk_frames => Fraction(2)
+    :rate(_) => Fraction(1, 1_000_000)
+    :width(_) | :cycle_frames(_) => Fraction(1)
+  }
+}
+
+spec fn is_loosest(range: Leeway, loose: Leeway, floor: Fraction) -> Bool {
+  if range.holds_one_number() {
+    loose == range
+  } else {
+    not floor.is_below(loose.low)
+      and loose.high == Fraction(1_000_000)
+      and (range.low.is_zero() or not loose.low.is_zero())
+  }
+}
+
+proof fn a_workable_loop_keeps_to(scene: Scene, plan: Plan, value: Value) {
+  require is_workable(scene, plan), has_value(scene, value)
+  claim keeps_to(scene, plan, value)
+
+  spec total = total_in(plan, value)
+  spec count = count_in(scene, plan, value)
+  claim 0 < count <= 1_000_000
+  claim total == 0 or total * floor_of(value).denominator >= floor_of(value).numerator * count
+}
+
+proof fn only_the_ranges_matter(scene: Scene, other: Scene, plan: Plan) {
+  require is_workable(scene, plan), has_same_parts(scene, other)
+  require every value: Value {
+    if has_value(other, value) { keeps_to(other, plan, value) }
+  }
+
+  claim is_workable(other, plan)
+
+  prove keeps_to(other, plan, :walk_frames)
+  prove every i in 0..other.cycles.size { keeps_to(other, plan, :cycle_frames(i)) }
+  prove every i in 0..other.layers.size {
+    keeps_to(other, plan, :width(i)) and keeps_to(other, plan, :rate(i))
+  }
+}
+
+proof fn a_wider_range_allows_it(narrow: Leeway, wide: Leeway, total: Int, count: Int) {
+  require count > 0
+  claim if wide.covers(narrow) and narrow.allows(total, count) { wide.allows(total, count) }
+}
+
+proof fn no_range_passes_a_million(range: Leeway, total: Int, count: Int) {
+  require count > 0, range.allows(total, count)
+  claim 0 <= total <= 1_000_000 * count
+}
+
+proof fn a_number_outside_is_allowed(scene: Scene, plan: Plan, value: Value) {
+  require is_workable(loosened(scene), plan), has_value(scene, value)
+
+  spec total = total_in(plan, value)
+  spec count = count_in(scene, plan, value)
+  claim keeps_to(scene, plan, value)
+    or (total > 0 and not range_of(scene, value).holds_one_number())
+  claim total <= 1_000_000 * count
+
+  a_workable_loop_keeps_to(loosened(scene), plan, value)
+  no_range_passes_a_million(range_of(loosened(scene), value), total, count)
+}
+
+proof fn stretching_is_enough(
+  scene: Scene,
+  loose: Scene,
+  edited: Scene,
+  plan: Plan,
+  changes: [Stretch],
+) {
+  require is_workable(loose, plan), has_same_parts(scene, loose), takes_in(edited, scene, changes)
+  require every value: Value {
+    if has_value(scene, value) { is_provided_for(scene, plan, value, changes) }
+  }
+
+  claim is_workable(edited, plan)
+
+  prove every value: Value {
+    if has_value(edited, value) { keeps_to(edited, plan, value) }
+  } by {
+    a_workable_loop_keeps_to(loose, plan, value)
+    a_wider_range_allows_it(
+      range_of(scene, value),
+      range_of(edited, value),
+      total_in(plan, value),
+      count_in(scene, plan, value),
+    )
+  }
+
+  only_the_ranges_matter(loose, edited, plan)
+}
+
+proof fn the_loosest_range_allows_it(
+  range: Leeway,
+  loose: Leeway,
+  edited: Leeway,
+  floor: Fraction,
+  total: Int,
+  count: Int,
+) {
+  require is_loosest(range, loose, floor), may_become(range, edited), edited.allows(total, count)
+  require count > 0, total == 0 or total * floor.denominator >= floor.numerator * count
+  claim loose.allows(total, count)
+
+  a_wider_range_allows_it(edited, range, total, count)
+  no_range_passes_a_million(edited, total, count)
+}
+
+pub proof fn no_bending_goes_further(scene: Scene, edited: Scene, plan: Plan) {
+  require bends_only_unlocked(edited, scene), is_workable(edited, plan)
+  claim is_workable(loosened(scene), plan)
+
+  spec loose = loosened(scene)
+  prove every value: Value {
+    if has_value(loose, value) { keeps_to(loose, plan, value) }
+  } by {
+    a_workable_loop_keeps_to(edited, plan, value)
+    the_loosest_range_allows_it(
+      range_of(scene, value),
+      range_of(loose, value),
+      range_of(edited, value),
+      floor_of(value),
+      total_in(plan, value),
+      count_in(edited, plan, value),
+    )
+  }
+
+  only_the_ranges_matter(edited, loose, plan)
+}
