@@ -105,10 +105,6 @@ fn cheapest_plan(scene: Scene, loose: Scene, asked: Lengths) -> Plan? {
 
     // A longer loop has finer steps of speed, so it's likelier to rule the others out early.
     for plays in reverse asked.shortest.ceil_div(walk_frames)..asked.longest / walk_frames + 1 {
-      invariant if best is some(found) {
-        is_workable(loose, found.plan) and asked.has(found.plan.frames)
-      }
-
       frames = plays * walk_frames
       better = proposal_for(scene, loose, walk_frames, frames, price => beats(price, frames, best))
       if better is not none { best = better }

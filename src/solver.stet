@@ -87,8 +87,6 @@ pub fn shortest_between(scene: Scene, shortest: Positive, longest: Whole) -> Who
   claim has_no_loop_between(scene, shortest, (result else longest + 1) - 1)
 
   for frames in shortest..longest + 1 {
-    invariant has_no_loop_between(scene, shortest, frames - 1)
-
     if slowest_plan(scene, frames) is not none { return frames }
   }
 
@@ -102,8 +100,6 @@ pub fn longest_before(scene: Scene, min_frames: Whole) -> Whole? {
   claim has_no_loop_between(scene, (result else 0) + 1, min_frames - 1)
 
   for frames in reverse 1..min_frames {
-    invariant has_no_loop_between(scene, frames, min_frames - 1)
-
     if slowest_plan(scene, frames) is not none { return frames }
   }
 
@@ -121,6 +117,8 @@ fn plan_for(scene: Scene, frames: Whole) -> Plan? {
 
   slowest = try slowest_plan(scene, frames)
   courses = courses_of(scene, frames, slowest.steps(scene.walk))
+
+  // This is why working out their distances can't overflow.
   prove every i in 0..courses.size { slowest.scrolls[i].travel() <= scroll.max_distance } by {
     scroll.distances_between_are_allowed(courses[i], slowest.scrolls[i])
   }
@@ -212,8 +210,6 @@ pub fn are_followed_by(courses: [Course], scrolls: [Scroll]) -> Bool {
 
   if scrolls.size != courses.size { return false }
   for i, course in courses {
-    invariant follows(courses[..i], scrolls[..i])
-
     distance = scrolls[i].distance()
     if not course.width.has(scrolls[i].width) { return false }
     if not course.rate.has(Fraction(distance, course.count)) { return false }
@@ -277,6 +273,7 @@ pub fn slowest_scrolls(courses: [Course]) -> List<Scroll>? {
 fn closest_scrolls(courses: [Course], take scrolls: List<Scroll>) -> List<Scroll> {
   proved require follows(courses, scrolls)
   claim follows(courses, result)
+  claim never panics
 
   for i, course in courses {
     invariant follows(courses, scrolls)

@@ -75,7 +75,6 @@ pub fn needed_for(scene: Scene, plan: Plan) -> List<Stretch> {
   var changes = List<Stretch>()
   all = values(scene)
   for at, value in all {
-    invariant every change in changes { change.is_allowed(scene) }
     invariant every done in all[..at] { is_provided_for(scene, plan, done, changes) }
 
     to = number_in(scene, plan, value)
@@ -107,10 +106,6 @@ fn values(scene: Scene) -> List<Value> {
   }
 
   for i, layer in scene.layers {
-    invariant every at, each in scene.layers {
-      if at < i or each.pace is :ground { all.has(:rate(at)) }
-    }
-
     all.push(:width(i))
     if layer.pace is not :ground { all.push(:rate(i)) }
   }

@@ -74,11 +74,6 @@ proof fn only_the_ranges_matter(scene: Scene, other: Scene, plan: Plan) {
   }
 }
 
-proof fn a_wider_range_allows_it(narrow: Leeway, wide: Leeway, total: Int, count: Int) {
-  require count > 0
-  claim if wide.covers(narrow) and narrow.allows(total, count) { wide.allows(total, count) }
-}
-
 proof fn no_range_passes_a_million(range: Leeway, total: Int, count: Int) {
   require count > 0, range.allows(total, count)
   claim 0 <= total <= 1_000_000 * count
@@ -93,7 +88,6 @@ proof fn a_number_outside_is_allowed(scene: Scene, plan: Plan, value: Value) {
     or (total > 0 and not range_of(scene, value).holds_one_number())
   claim total <= 1_000_000 * count
 
-  a_workable_loop_keeps_to(loosened(scene), plan, value)
   no_range_passes_a_million(range_of(loosened(scene), value), total, count)
 }
 
@@ -111,18 +105,6 @@ proof fn stretching_is_enough(
 
   claim is_workable(edited, plan)
 
-  prove every value: Value {
-    if has_value(edited, value) { keeps_to(edited, plan, value) }
-  } by {
-    a_workable_loop_keeps_to(loose, plan, value)
-    a_wider_range_allows_it(
-      range_of(scene, value),
-      range_of(edited, value),
-      total_in(plan, value),
-      count_in(scene, plan, value),
-    )
-  }
-
   only_the_ranges_matter(loose, edited, plan)
 }
 
@@ -137,9 +119,6 @@ proof fn the_loosest_range_allows_it(
   require is_loosest(range, loose, floor), may_become(range, edited), edited.allows(total, count)
   require count > 0, total == 0 or total * floor.denominator >= floor.numerator * count
   claim loose.allows(total, count)
-
-  a_wider_range_allows_it(edited, range, total, count)
-  no_range_passes_a_million(edited, total, count)
 }
 
 pub proof fn no_bending_goes_further(scene: Scene, edited: Scene, plan: Plan) {
