@@ -1,8 +1,7 @@
 # Notes
 
 ## Open questions about the spec
-1. Where does a width's or a frame count's range end, for the advice? It's taken to be the whole numbers inside what she wrote. So `width 10 ~ 5%` is locked, and a change to `frames 9 ~ 15%` is sized from 8 or 10, not from 7.65 or 10.35.
-2. Should `--length` with `--pick 2` get advice when there's no loop at all? It does, since there's no last loop to be past. Following the advice finds loop 1, and may not find loop 2.
+1. Do rules 3, 4 and 8 bind the rounded numbers of `--whole-pixels`? They're taken to be about the exact motion, as they are for the sheet in thousandths, so no scene is refused or warned of for its rounding. But a stride of 7.5 then reads as steps of 8 and 7, and a farther layer may move a pixel on a frame where a nearer one doesn't.
 
 ## Rules that must always hold
 1. Every layer and every drawing cycle is exactly back at its start when the loop ends.
@@ -17,6 +16,7 @@
 10. With `--length`, every loop that I'm shown has a length that I asked for.
 11. If I stretch my ranges as advised, the same command finds a loop, and no better set of changes would.
 12. I'm never advised to change a locked value, and I'm told that bending can't help only if it can't.
+13. No position on my sheet is more than half a pixel from its exact place, however long the loop is. A layer's full width is the same place as 0.
 
 ## Other rules
 - A stride is one step: the distance from one footfall to the next.
@@ -40,7 +40,11 @@
 - A warning goes by the layer's exact solved speed and its width after any resizing. The ground can get one, and exactly half counts. It doesn't affect which loops are listed or chosen.
 - When no loop fits in `--max-frames`, the search looks on to 100 times that limit, inclusive, and never past 1,000,000. It names the shortest loop that it finds there, whatever `--pick` says.
 - In `--length`, frames are plain digits, and seconds are digits with up to 6 decimals after a point. `.5s`, `1/2s`, `1e3s`, signs and spaces are refused. So is `0s..2s`, which holds frame 0.
+- A width's or a frame count's range is the whole numbers inside what she wrote. So `width 10 ~ 5%` is locked, and the advice sizes a change to `frames 9 ~ 15%` from 8 or 10.
+- `--length` with `--pick` gets advice when there's no loop at all. Following it finds loop 1, and may not find the one that she picked.
 - A range that holds one whole frame count is worded as one length. The lengths in `--length`'s messages have no commas.
 - A loop counts as a replay by the fit that it's listed with, even if another fit of that length isn't one.
 - When it's the walk that can't fit, it's named `walk`, as in the advice. The stride counts with the ground there, since it's the ground that has to fit it.
 - In CSV, a name that a spreadsheet would run as a formula gets a `'` before it.
+- `--whole-pixels` changes only the sheet's positions and their columns' widths. Each is rounded from its exact value to the nearest pixel, a half goes up, and one that rounds to the layer's width, after any resizing, is 0.
+- With `--whole-pixels`, a layer's column in the table is as wide as its name or as its width less one, written out, whichever is longer.
