@@ -32,6 +32,7 @@ data Options {
   max_frames: Whole?,     // the longest loop to try, by default a million frames
   no_sheet: Bool,         // leave out the position sheet
   csv: Bool,              // print only the position sheet, as CSV
+  whole_pixels: Bool,     // round the sheet's positions to the nearest whole pixel
 }
   where not (csv and no_sheet), "--csv with --no-sheet would print nothing",
     length is none or max_frames is none, "--length can't be used with --max-frames"
@@ -89,7 +90,7 @@ fn loops_lasting(scene: Scene, asked: Lengths, count: Whole) -> List<Plan> {
 
 fn run(options: Options) {
   // A CSV sheet is never printed until the notes for that same loop have been.
-  claim before sheet.write_csv(scene, plan, _) { tell_notes(scene, plan) returned _ }
+  claim before sheet.write_csv(scene, plan, _, _) { tell_notes(scene, plan) returned _ }
 
   scene = read_scene(options.scene)
   asked = asked_lengths(options, scene.fps)
@@ -107,12 +108,13 @@ fn run(options: Options) {
   // These come first, since a reader that stops partway through the sheet ends the program.
   if options.csv { tell_notes(scene, picked) }
 
+  precision: sheet.Precision = if options.whole_pixels { :whole_pixels } else { :thousandths }
   io.with_stdout(print => {
-    if options.csv { return sheet.write_csv(scene, picked, print) }
+    if options.csv { return sheet.write_csv(scene, picked, precision, print) }
     print("{report.overview(scene, plans, asked)}\n{report.details(scene, picked, options.pick)}")
     if not options.no_sheet {
       print("\n")
-      sheet.write_table(scene, picked, print)
+      sheet.write_table(scene, picked, precision, print)
     }
   }) catch e {
     fail Failure.lost_output("the output is incomplete: {e.text()}")

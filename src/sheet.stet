@@ -10,6 +10,9 @@ import ./scroll { Scroll }
 // All that's on screen at one frame: which drawing each cycle is on, and each layer's offset.
 pub data Pose { walk: Int, cycles: List<Int>, offsets: List<Fraction> }
 
+// What the sheet rounds each offset to.
+pub type Precision = thousandths | whole_pixels
+
 const decimals = 3
 const ticks_per_pixel = 1_000
 
@@ -38,33 +41,33 @@ fn offset_at(scroll: Scroll, frames: Whole, frame: Natural) -> Fraction {
   Fraction(frame * scroll.repeats % frames * scroll.width, frames)
 }
 
-pub fn write_table<E>(scene: Scene, plan: Plan, print: fn([u8]) fails E) {
+pub fn write_table<E>(scene: Scene, plan: Plan, precision: Precision, print: fn([u8]) fails E) {
   proved require is_workable(scene, plan)
 
   names = column_names(scene)
-  widest = widest_cells(plan)
+  widest = widest_cells(plan, precision)
   widths = List.filled_by(names.size, i => max(unicode.display_width(names[i]), widest[i]))
   print("Position sheet: each cycle's frame, and how many pixels each layer has scrolled\n\n")
   print(aligned(names, widths))
-  each_row(scene, plan, cells => print(aligned(cells, widths)))
+  each_row(scene, plan, precision, cells => print(aligned(cells, widths)))
   print("\nExport frames 1 to {plan.frames}. Frame {plan.frames + 1} would be frame 1 again.\n")
 }
 
-pub fn write_csv<E>(scene: Scene, plan: Plan, print: fn([u8]) fails E) {
+pub fn write_csv<E>(scene: Scene, plan: Plan, precision: Precision, print: fn([u8]) fails E) {
   proved require is_workable(scene, plan)
 
   print(csv_line(column_names(scene)))
-  each_row(scene, plan, cells => print(csv_line(cells)))
+  each_row(scene, plan, precision, cells => print(csv_line(cells)))
 }
 
-fn each_row<E>(scene: Scene, plan: Plan, visit: fn([Text]) fails E) {
+fn each_row<E>(scene: Scene, plan: Plan, precision: Precision, visit: fn([Text]) fails E) {
   proved require is_workable(scene, plan)
 
   // Each frame of the loop gets one row, in order, and the frame after the loop gets none.
-  claim before row(_, _, frame) { frame == row.calls.size and frame < plan.frames }
+  claim before row(_, _, _, frame) { frame == row.calls.size and frame < plan.frames }
   claim if succeeds { row.calls.size == plan.frames }
 
-  for frame in 0..plan.frames { visit(row(scene, plan, frame)) }
+  for frame in 0..plan.frames { visit(row(scene, plan, precision, frame)) }
 }
 
 fn column_names(scene: Scene) -> List<Text> {
@@ -72,7 +75,7 @@ fn column_names(scene: Scene) -> List<Text> {
   fixed + scene.cycles.map(cycle => cycle.name) + scene.layers.map(layer => layer.name)
 }
 
-fn row(scene: Scene, plan: Plan, frame: Natural) -> List<Text> {
+fn row(scene: Scene, plan: Plan, precision: Precision, frame: Natural) -> List<Text> {
   proved require is_workable(scene, plan), frame < plan.frames
   claim never panics
 
@@ -86,7 +89,7 @@ fn row(scene: Scene, plan: Plan, frame: Natural) -> List<Text> {
   claim result[0] == "{frame + 1}" and result[2] == "{shown.walk + 1}"
   claim every i, drawing in shown.cycles { result[3 + i] == "{drawing + 1}" }
   claim every i, offset in shown.offsets {
-    result[first_layer + i] == offset_text(offset, plan.scrolls[i].width)
+    result[first_layer + i] == offset_text(offset, plan.scrolls[i].width, precision)
   }
 
   prove every i in 0..plan.scrolls.size { plan.scrolls[i].repeats <= scroll.max_distance } by {
@@ -97,7 +100,10 @@ fn row(scene: Scene, plan: Plan, frame: Natural) -> List<Text> {
   step = frame * scene.walk.steps / plan.walk_frames
   var cells: List<Text> = ["{frame + 1}", "{step + 1}", "{pose.walk + 1}"]
   for drawing in pose.cycles { cells.push("{drawing + 1}") }
-  for i, offset in pose.offsets { cells.push(offset_text(offset, plan.scrolls[i].width)) }
+  for i, offset in pose.offsets {
+    cells.push(offset_text(offset, plan.scrolls[i].width, precision))
+  }
+
   cells
 }
 
@@ -109,7 +115,14 @@ spec fn nearest_tick(offset: Fraction) -> Int {
 }
 
 // An offset that rounds up to the whole width is shown as 0, which is the same place.
-fn offset_text(offset: Fraction, width: Whole) -> Text {
+fn offset_text(offset: Fraction, width: Whole, precision: Precision) -> Text {
+  match precision {
+    :thousandths => thousandths_text(offset, width)
+    :whole_pixels => "{whole_pixel(offset, width)}"
+  }
+}
+
+fn thousandths_text(offset: Fraction, width: Whole) -> Text {
   spec tick = nearest_tick(offset)
   claim result == "{tick / 1_000 % width}.{(tick % 1_000).zero_pad(3)}"
 
@@ -118,13 +131,23 @@ fn offset_text(offset: Fraction, width: Whole) -> Text {
   "{ticks / ticks_per_pixel % width}.{(ticks % ticks_per_pixel).zero_pad(decimals)}"
 }
 
+// This rounds the exact offset. Going by its thousandths would take 0.4996 up to 1.
+fn whole_pixel(offset: Fraction, width: Whole) -> Int {
+  nearest = offset.numerator.mul_div(1, offset.denominator, :half_up)
+    else panic("an offset is less than its width")
+  nearest % width
+}
+
 // The most characters that each column's cells can have. Knowing this in advance lets a long sheet
 // be printed a row at a time.
-fn widest_cells(plan: Plan) -> List<Int> {
+fn widest_cells(plan: Plan, precision: Precision) -> List<Int> {
   counts: List<Whole> = [plan.frames, plan.frames, plan.walk_frames]
   var sizes = List<Int>()
   for count in counts + plan.cycle_frames { sizes.push("{count}".size) }
-  for scroll in plan.scrolls { sizes.push("{scroll.width - 1}.".size + decimals) }
+  for scroll in plan.scrolls {
+    sizes.push(offset_text(Fraction(scroll.width - 1), scroll.width, precision).size)
+  }
+
   sizes
 }
 

@@ -6,7 +6,7 @@ const example: Str = embed "../examples/country-walk.scene"
 // Reads the cells as an animator would. An offset comes out in thousandths of a pixel.
 fn printed_rows(scene: Scene, plan: Plan) -> List<List<Int>> {
   var rows = List<List<Int>>()
-  each_row(scene, plan, cells => {
+  each_row(scene, plan, :thousandths, cells => {
     rows.push(cells.map(cell => cell.replace(".", "").to_int() else panic("a cell is a number")))
   })
 
@@ -45,13 +45,22 @@ test "the steps are counted by the retimed walk" {
 }
 
 test "an offset is rounded to the nearest thousandth, and stays below the width" {
-  expect offset_text(Fraction(2, 3), 5) == "0.667"
-  expect offset_text(Fraction(49_999, 10_000), 5) == "0.000"
+  expect offset_text(Fraction(2, 3), 5, :thousandths) == "0.667"
+  expect offset_text(Fraction(49_999, 10_000), 5, :thousandths) == "0.000"
+}
+
+test "a whole pixel is rounded from the exact offset, and stays below the width" {
+  expect offset_text(Fraction(5, 2), 5, :whole_pixels) == "3"
+  expect offset_text(Fraction(24_996, 10_000), 5, :whole_pixels) == "2"
+  expect offset_text(Fraction(44_999, 10_000), 5, :whole_pixels) == "4"
+  expect offset_text(Fraction(9, 2), 5, :whole_pixels) == "0"
+  expect offset_text(Fraction(1, 2), 1, :whole_pixels) == "0"
 }
 
 test "columns line up under wide letters" {
   scene = scene_file.parse("walk: frames 2, stride 500\nground 田舎の道: width 1000")
+  plan = solver.shortest_loops(scene, 2, 1)[0]
   var output = List<u8>()
-  write_table(scene, solver.shortest_loops(scene, 2, 1)[0], bytes => output.extend(bytes))
+  write_table(scene, plan, :thousandths, bytes => output.extend(bytes))
   expect output.contains("frame  step  walk  田舎の道\n    1     1     1     0.000\n")
 }
