@@ -254,20 +254,25 @@ test "a layer that's been slowed or widened to under half gets no warning" with 
   })
 }
 
-// Runs the command on the scene, with some of its loops listed and one of them picked.
+// Runs the command on the scene, with some of its loops listed and one of them picked. It prints
+// the sheet in thousandths, and then in whole pixels.
 fn expect_printout(world: World, loops: [model.Answer], search: Str, edit rng: random.Rng) {
   count = 1 + rng.below(4)
   pick = 1 + rng.below(min(loops.size, 4))
-  options = "- {search} --loops {count} --pick {pick}"
-  printed = run_command(options, input: world.written())
-  expect (printed.exit_code, printed.stderr) == (0, "")
-  printout.expect_report(world, loops.first_items(max(count, pick)), pick, printed.stdout)
+  listed = loops.first_items(max(count, pick))
+  for is_whole in [false, true] {
+    var options = "- {search} --loops {count} --pick {pick}"
+    if is_whole { options += " --whole-pixels" }
+    printed = run_command(options, input: world.written())
+    expect (printed.exit_code, printed.stderr) == (0, "")
+    printout.expect_report(world, listed, pick, is_whole, printed.stdout)
 
-  csv = run_command("{options} --csv", input: world.written())
-  expect csv.exit_code == 0
-  printout.expect_csv_notes(world, loops[pick - 1], csv.stderr)
-  expect csv.stdout.replace(`"`, "").lines().map(line => copy line)
-    == printout.sheet_lines(world, loops[pick - 1]).map(line => line.replace(" ", ","))
+    csv = run_command("{options} --csv", input: world.written())
+    expect csv.exit_code == 0
+    printout.expect_csv_notes(world, loops[pick - 1], csv.stderr)
+    expect csv.stdout.replace(`"`, "").lines().map(line => copy line)
+      == printout.sheet_lines(world, loops[pick - 1], is_whole).map(line => line.replace(" ", ","))
+  }
 }
 
 test "every figure that's printed for a random scene is the model's" with scenarios {

@@ -180,8 +180,19 @@ pub fn expect_csv_notes(world: World, answer: Answer, stderr: Str) {
   expect_notes(world, answer, stderr.lines().map(line => copy line.trim_prefix("cleanloop: ")), [])
 }
 
+// The offset is counted in `parts` of a pixel.
+fn position(offset: Int, parts: Int, width: Int, is_whole: Bool) -> Text {
+  if is_whole {
+    pixel = offset / parts + if 2 * (offset % parts) >= parts { 1 } else { 0 }
+    return if pixel == width { "0" } else { "{pixel}" }
+  }
+
+  nearest = (2_000 * offset + parts) / (2 * parts) % (1_000 * width)
+  "{nearest / 1_000}.{(nearest % 1_000).zero_pad(3)}"
+}
+
 // Plays the loop a frame at a time, where the program works each row out from its number.
-pub fn sheet_lines(world: World, answer: Answer) -> List<Text> {
+pub fn sheet_lines(world: World, answer: Answer, is_whole: Bool) -> List<Text> {
   names = world.flipbooks.map(flipbook => flipbook.name) + world.strips.map(strip => strip.name)
   lengths = [answer.walk] + answer.cycles
   var lines: List<Text> = ["frame step walk {names.join(" ")}"]
@@ -195,8 +206,7 @@ pub fn sheet_lines(world: World, answer: Answer) -> List<Text> {
     }
 
     for i, fit in answer.fits {
-      nearest = (2_000 * offsets[i] + answer.frames) / (2 * answer.frames) % (1_000 * fit.width)
-      line += " {nearest / 1_000}.{(nearest % 1_000).zero_pad(3)}"
+      line += " {position(offsets[i], answer.frames, fit.width, is_whole)}"
       offsets[i] = (offsets[i] + distance(answer, i)) % (fit.width * answer.frames)
     }
 
@@ -218,7 +228,7 @@ fn paragraphs(output: Str) -> List<List<Text>> {
 }
 
 // `pick` counts from 1.
-pub fn expect_report(world: World, listed: [Answer], pick: Int, output: Str) {
+pub fn expect_report(world: World, listed: [Answer], pick: Int, is_whole: Bool, output: Str) {
   parts = paragraphs(output)
   expect parts.size == 8 and parts[0].size == 1 + listed.size
   for i, each in listed { expect_overview_row(world, each, i + 1, parts[0][1 + i]) }
@@ -237,7 +247,7 @@ pub fn expect_report(world: World, listed: [Answer], pick: Int, output: Str) {
   expect parts[2] == layer_lines(world, answer)
   expect parts[3] == cycle_lines(world, answer)
   expect_notes(world, answer, parts[4], ["No artwork needs to change."])
-  expect parts[6] == sheet_lines(world, answer)
+  expect parts[6] == sheet_lines(world, answer, is_whole)
   expect parts[7]
     == ["Export frames 1 to {answer.frames}. Frame {answer.frames + 1} would be frame 1 again."]
 }

@@ -3,10 +3,10 @@ import ./solver
 
 const example: Str = embed "../examples/country-walk.scene"
 
-// Reads the cells as an animator would. An offset comes out in thousandths of a pixel.
-fn printed_rows(scene: Scene, plan: Plan) -> List<List<Int>> {
+// Reads the cells as an animator would. An offset comes out as a count of thousandths or of pixels.
+fn printed_rows(scene: Scene, plan: Plan, precision: Precision = :thousandths) -> List<List<Int>> {
   var rows = List<List<Int>>()
-  each_row(scene, plan, :thousandths, cells => {
+  each_row(scene, plan, precision, cells => {
     rows.push(cells.map(cell => cell.replace(".", "").to_int() else panic("a cell is a number")))
   })
 
@@ -38,6 +38,18 @@ test "the printed ground moves one stride per step, though each frame is rounded
   }
 }
 
+test "in whole pixels a whole stride is kept, and any other goes to a pixel beside it" {
+  (stride, expected) = each(("100", "100"), ("7.5", "7 8"), ("33 1/3", "33 34"))
+  scene = scene_file.parse("walk: frames 14, stride {stride}\nground: width 330")
+  rows = printed_rows(scene, solver.shortest_loops(scene, 2_000, 1)[0], :whole_pixels)
+  var moves = Set<Int>()
+  for frame, now in rows {
+    moves.add((rows[(frame + 7) % rows.size][3] - now[3]).floor_mod(330))
+  }
+
+  expect moves.keys().sorted().map(move => "{move}").join(" ") == expected
+}
+
 test "the steps are counted by the retimed walk" {
   scene = scene_file.parse("walk: frames 9 ~ 3, stride 10\nground: width 40")
   rows = printed_rows(scene, solver.shortest_loops(scene, 1_000, 1)[0])
@@ -63,4 +75,14 @@ test "columns line up under wide letters" {
   var output = List<u8>()
   write_table(scene, plan, :thousandths, bytes => output.extend(bytes))
   expect output.contains("frame  step  walk  田舎の道\n    1     1     1     0.000\n")
+}
+
+test "a column of whole pixels fits the resized width less one, even if no row gets that far" {
+  scene = scene_file.parse(
+    "walk: frames 2, stride 500\nground a: width 1001 ~ 1\nlayer b: width 1001, speed 0"
+  )
+  plan = solver.shortest_loops(scene, 2, 1)[0]
+  var output = List<u8>()
+  write_table(scene, plan, :whole_pixels, bytes => output.extend(bytes))
+  expect output.contains("frame  step  walk    a     b\n    1     1     1    0     0\n")
 }

@@ -14,6 +14,14 @@ test "$(tail -n 1 out)" = 1000000,1000000,1000000,0.000,999998.000,499999.500
 "$PROGRAM" longest > out
 test "$(tail -n 1 out)" = 'Export frames 1 to 1000000. Frame 1000001 would be frame 1 again.'
 
+# Whole pixels don't drift. In frame n, far is at exactly (n - 1) / 2, and a half goes up.
+# It's resized to 500,000 px, so its last position rounds to its width.
+"$PROGRAM" longest --whole-pixels --csv > out
+test "$(awk -F , 'NR > 1 && $6 == int($1 / 2) % 500000' out | wc -l)" -eq 1000000
+test "$(tail -n 1 out)" = 1000000,1000000,1000000,0,999998,0
+"$PROGRAM" longest --whole-pixels > out
+test "$(tail -n 3 out | head -n 1)" = '1000000  1000000  1000000     0  999998       0'
+
 # This has to try every length before it can give up.
 cat > hopeless <<END
 walk: frames 24 ~ 4, stride 120
