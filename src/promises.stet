@@ -5,7 +5,7 @@ import ./plan { Plan }
 import ./report { warning_about, warnings }
 import ./rules { has_no_loop, is_workable }
 import ./scene { Scene }
-import ./sheet { pose_at }
+import ./sheet { pose_at, whole_pixel }
 import ./solver
 
 pub proof fn everything_returns_to_its_start(scene: Scene, plan: Plan) {
@@ -41,6 +41,20 @@ pub proof fn layers_scroll_evenly(scene: Scene, plan: Plan, i: Size, frame: Natu
       == (now.numerator + wait * speed.numerator) % (plan.scrolls[i].width * parts)
     and now.denominator == parts
     and later.denominator == parts
+}
+
+// In whole pixels, a layer is shown inside its artwork, and within half a pixel of where its
+// reported speed has taken it. The gap is measured the short way round, since the artwork repeats.
+pub proof fn whole_pixels_never_drift(scene: Scene, plan: Plan, i: Size, frame: Natural) {
+  require is_workable(scene, plan), i < scene.layers.size, frame < plan.frames
+
+  spec speed = plan.speed(i)
+  spec parts = speed.denominator
+  spec width = plan.scrolls[i].width
+  spec shown = whole_pixel(pose_at(plan, frame).offsets[i], width)
+  spec gap = (shown * parts - frame * speed.numerator % (width * parts)).abs()
+  claim 0 <= shown < width
+  claim 2 * min(gap, width * parts - gap) <= parts
 }
 
 // The ground's speed times the frames in a step is exactly the stride. With the promise above,

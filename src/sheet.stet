@@ -114,8 +114,20 @@ spec fn nearest_tick(offset: Fraction) -> Int {
   (2_000 * offset.numerator + offset.denominator) / (2 * offset.denominator)
 }
 
+// The same for a whole pixel.
+spec fn nearest_pixel(offset: Fraction) -> Int {
+  claim -offset.denominator
+    < 2 * (result * offset.denominator - offset.numerator)
+    <= offset.denominator
+
+  (2 * offset.numerator + offset.denominator) / (2 * offset.denominator)
+}
+
 // An offset that rounds up to the whole width is shown as 0, which is the same place.
 fn offset_text(offset: Fraction, width: Whole, precision: Precision) -> Text {
+  claim if precision is :thousandths { result == thousandths_text(offset, width) }
+  claim if precision is :whole_pixels { result == "{whole_pixel(offset, width)}" }
+
   match precision {
     :thousandths => thousandths_text(offset, width)
     :whole_pixels => "{whole_pixel(offset, width)}"
@@ -132,7 +144,9 @@ fn thousandths_text(offset: Fraction, width: Whole) -> Text {
 }
 
 // This rounds the exact offset. Going by its thousandths would take 0.4996 up to 1.
-fn whole_pixel(offset: Fraction, width: Whole) -> Int {
+pub fn whole_pixel(offset: Fraction, width: Whole) -> Int {
+  claim result == nearest_pixel(offset) % width
+
   nearest = offset.numerator.mul_div(1, offset.denominator, :half_up)
     else panic("an offset is less than its width")
   nearest % width
