@@ -1005,3 +1005,62 @@ test "--whole-pixels has no effect with --no-sheet" with scenarios {
       == CommandResult { stdout: expected }
   })
 }
+
+fn sliding_feet(pick: Int, stride: Str) -> CommandResult {
+  refusal(
+    1,
+    "loop {pick} has a stride of {stride} px, so the feet would slide in whole pixels. Lock the stride at a whole number",
+  )
+}
+
+test "a sheet in whole pixels is refused if the solved stride isn't whole" with scenarios {
+  bent = """
+    walk: frames 8, steps 2, stride 12 ~ 10%
+    ground floor: width 100
+    layer trees: width 160, speed 2 ~ 30%
+    layer hills: width 128 ~ 10%, speed 1 ~ 50%
+    """
+  options = "- --whole-pixels {each("", "--csv")}"
+  with_tool(() => {
+    expect run_command(options, input: bent) == sliding_feet(1, "12.5")
+    expect run_command(options, input: "walk: frames 4, stride 7.5\nground path: width 15\n")
+      == sliding_feet(1, "7.5")
+    expect run_command(
+      "{options} --length 1..20 --pick 2",
+      input: "walk: frames 4, stride 10/3\nground path: width 10 ~ 5\n",
+    ) == sliding_feet(2, "3 1/3")
+  })
+}
+
+test "it isn't refused if only the wanted stride is a fraction" with scenarios {
+  scene = "walk: frames 4, stride 7.5 ~ 1\nground path: width 16\n"
+  with_tool(() => {
+    expect run_command("- --whole-pixels --csv", input: scene) == CommandResult {
+      stdout: "frame,step,walk,path\n1,1,1,0\n2,1,2,4\n3,2,3,8\n4,2,4,12\n",
+      stderr: told(["Redraw the stride of walk from 7.5 to 8 px (+6.67%)."]),
+    }
+  })
+}
+
+test "with --no-sheet, any stride is reported" with scenarios {
+  scene = "walk: frames 4, stride 7.5\nground path: width 15\n"
+  expected = """
+    Loop  Frames  Seconds  Steps  Artwork changes  Largest bend
+       1       4     0.17      2                0  none
+
+    Loop 1: 4 frames, 0.17 s at 24 fps, 2 steps of 7.5 px
+
+    Layer  Width  Repeats  Px/frame
+    path      15        1      3.75  (one stride per step)
+
+    Cycle  Frames  Repeats
+    walk        4        1
+
+    No artwork needs to change.
+
+    """
+  with_tool(() => {
+    expect run_command("- --whole-pixels --no-sheet", input: scene)
+      == CommandResult { stdout: expected }
+  })
+}
