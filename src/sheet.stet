@@ -92,6 +92,18 @@ fn row(scene: Scene, plan: Plan, precision: Precision, frame: Natural) -> List<T
     result[first_layer + i] == offset_text(offset, plan.scrolls[i].width, precision)
   }
 
+  // In whole pixels, the row that's a step later, even across the join, shows the ground exactly
+  // one stride further on.
+  claim if precision is :whole_pixels {
+    ground = scene.ground()
+    width = plan.scrolls[ground].width
+    stride = plan.stride(scene)
+    later = pose_at(plan, (frame + plan.step_frames(scene.walk)) % plan.frames)
+    whole_pixel(later.offsets[ground], width) * stride.denominator
+      == (whole_pixel(shown.offsets[ground], width) * stride.denominator + stride.numerator)
+        % (width * stride.denominator)
+  }
+
   prove every i in 0..plan.scrolls.size { plan.scrolls[i].repeats <= scroll.max_distance } by {
     rules.repeats_are_bounded(scene, plan, i)
   }
