@@ -1,17 +1,17 @@
 # Notes
 
 ## Open questions about the spec
-1. Do rules 3, 4 and 8 bind the rounded numbers of `--whole-pixels`? They're taken to be about the exact motion, as they are for the sheet in thousandths, so no scene is refused or warned of for its rounding. But a stride of 7.5 then reads as steps of 8 and 7, and a farther layer may move a pixel on a frame where a nearer one doesn't.
+None.
 
 ## Rules that must always hold
 1. Every layer and every drawing cycle is exactly back at its start when the loop ends.
 2. No frame is shown twice at the join.
-3. My character's feet don't slide: the ground moves exactly one stride per step.
-4. A farther layer never moves as fast as a nearer one.
+3. My character's feet don't slide: the ground moves exactly one stride per step, and it does so on any whole-pixel sheet that I'm given too.
+4. A farther layer never moves as fast as a nearer one. That's in the exact motion, before the sheet rounds it.
 5. A value that I locked never changes, and no other bends further than I allowed.
 6. No workable loop is shorter than the first one I'm shown, and I'm told that there's none only if there's none. With `--length`, that's among the lengths that I asked for.
 7. Whichever way I print a loop, I'm told of every change to my artwork that it needs.
-8. I'm warned of just those layers that move half their width or more in a frame.
+8. I'm warned of just those layers that move half their width or more in a frame, in the exact motion.
 9. If I'm told a `--max-frames` to try, it finds a loop, and no lower one does.
 10. With `--length`, every loop that I'm shown has a length that I asked for.
 11. If I stretch my ranges as advised, the same command finds a loop, and no better set of changes would.
@@ -46,5 +46,6 @@
 - A loop counts as a replay by the fit that it's listed with, even if another fit of that length isn't one.
 - When it's the walk that can't fit, it's named `walk`, as in the advice. The stride counts with the ground there, since it's the ground that has to fit it.
 - In CSV, a name that a spreadsheet would run as a formula gets a `'` before it.
-- `--whole-pixels` changes only the sheet's positions and their columns' widths. Each is rounded from its exact value to the nearest pixel, a half goes up, and one that rounds to the layer's width, after any resizing, is 0.
+- A whole-pixel sheet is refused by the picked loop's solved stride, whatever the wanted one or another listed loop's is.
+- Otherwise `--whole-pixels` changes only the sheet's positions and their columns' widths. Each is rounded from its exact value to the nearest pixel, a half goes up, and one that rounds to the layer's width, after any resizing, is 0.
 - With `--whole-pixels`, a layer's column in the table is as wide as its name or as its width less one, written out, whichever is longer.

@@ -44,6 +44,7 @@ type Failure =
   | no_loop(Text)
   | limit_too_low(Text, shortest: Whole)
   | no_such_length(List<Text>)
+  | sliding_feet(Text)
   | bad_input(Text)
   | lost_output(Text)
 
@@ -105,10 +106,16 @@ fn run(options: Options) {
     "there's no loop {options.pick}: the search found {plans.size.with_noun("loop")} {scope}"
   )
 
+  precision: sheet.Precision = if options.whole_pixels { :whole_pixels } else { :thousandths }
+  if not options.no_sheet and sheet.would_slide(scene, picked, precision) {
+    fail Failure.sliding_feet(
+      "loop {options.pick} has a stride of {picked.stride(scene)} px, so the feet would slide in whole pixels. Lock the stride at a whole number"
+    )
+  }
+
   // These come first, since a reader that stops partway through the sheet ends the program.
   if options.csv { tell_notes(scene, picked) }
 
-  precision: sheet.Precision = if options.whole_pixels { :whole_pixels } else { :thousandths }
   io.with_stdout(print => {
     if options.csv { return sheet.write_csv(scene, picked, precision, print) }
     print("{report.overview(scene, plans, asked)}\n{report.details(scene, picked, options.pick)}")
@@ -143,7 +150,7 @@ fn main() -> u8 {
   options = cli.read<Options>("cleanloop") catch e { return cli.report(e) }
   run(options) catch failure {
     return match failure {
-      :no_loop(message) => report_error(1, message)
+      :no_loop(message) | :sliding_feet(message) => report_error(1, message)
       :limit_too_low(message, frames) => {
         tell(message)
         report_error(

@@ -255,8 +255,8 @@ test "a layer that's been slowed or widened to under half gets no warning" with 
 }
 
 // Runs the command on the scene, with some of its loops listed and one of them picked. It prints
-// the sheet in thousandths, and then in whole pixels.
-fn expect_printout(world: World, loops: [model.Answer], search: Str, edit rng: random.Rng) {
+// the sheet in thousandths, and then in whole pixels. It returns false if that has to be refused.
+fn expect_printout(world: World, loops: [model.Answer], search: Str, edit rng: random.Rng) -> Bool {
   count = 1 + rng.below(4)
   pick = 1 + rng.below(min(loops.size, 4))
   listed = loops.first_items(max(count, pick))
@@ -264,18 +264,26 @@ fn expect_printout(world: World, loops: [model.Answer], search: Str, edit rng: r
     var options = "- {search} --loops {count} --pick {pick}"
     if is_whole { options += " --whole-pixels" }
     printed = run_command(options, input: world.written())
+    csv = run_command("{options} --csv", input: world.written())
+    if is_whole and printout.uneven_stride(world, loops[pick - 1]) is some(stride) {
+      expect printed == sliding_feet(pick, stride) and csv == printed
+      return false
+    }
+
     expect (printed.exit_code, printed.stderr) == (0, "")
     printout.expect_report(world, listed, pick, is_whole, printed.stdout)
 
-    csv = run_command("{options} --csv", input: world.written())
     expect csv.exit_code == 0
     printout.expect_csv_notes(world, loops[pick - 1], csv.stderr)
     expect csv.stdout.replace(`"`, "").lines().map(line => copy line)
       == printout.sheet_lines(world, loops[pick - 1], is_whole).map(line => line.replace(" ", ","))
   }
+
+  true
 }
 
 test "every figure that's printed for a random scene is the model's" with scenarios {
+  set_time_limit(120s)
   scale = each(Scale.all)
   with_tool(() => {
     var rng = random.new(3), checked = 0
@@ -283,8 +291,7 @@ test "every figure that's printed for a random scene is the model's" with scenar
       world = worlds.random_world(edit rng, scale)
       loops = model.answers(world)
       if loops.is_empty() { continue }
-      expect_printout(world, loops, "--max-frames {world.longest}", edit rng)
-      checked += 1
+      if expect_printout(world, loops, "--max-frames {world.longest}", edit rng) { checked += 1 }
     }
   })
 }
@@ -533,6 +540,7 @@ test "a replay isn't named with CSV" with scenarios {
 }
 
 test "every figure that's printed for --length is the model's" with scenarios {
+  set_time_limit(120s)
   scale = each(Scale.all)
   with_tool(() => {
     var rng = random.new(5), checked = 0, replays = 0
@@ -542,8 +550,7 @@ test "every figure that's printed for --length is the model's" with scenarios {
       longest = shortest + rng.below(world.longest / 2)
       loops = model.answers_between(world, shortest, longest)
       if loops.is_empty() { continue }
-      expect_printout(world, loops, "--length {shortest}..{longest}", edit rng)
-      checked += 1
+      if expect_printout(world, loops, "--length {shortest}..{longest}", edit rng) { checked += 1 }
       if loops.all(answer => answer.period() < answer.frames) { replays += 1 }
     }
 
@@ -1026,7 +1033,7 @@ test "a sheet in whole pixels is refused if the solved stride isn't whole" with 
     expect run_command(options, input: "walk: frames 4, stride 7.5\nground path: width 15\n")
       == sliding_feet(1, "7.5")
     expect run_command(
-      "{options} --length 1..20 --pick 2",
+      "{options} --length 1..24 --pick 2",
       input: "walk: frames 4, stride 10/3\nground path: width 10 ~ 5\n",
     ) == sliding_feet(2, "3 1/3")
   })

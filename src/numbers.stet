@@ -20,6 +20,8 @@ pub fn Fraction.new(numerator: Natural, denominator: Positive = 1) -> Fraction {
 
 pub fn Fraction.is_zero(self) -> Bool { @numerator == 0 }
 
+pub fn Fraction.is_whole(self) -> Bool { @numerator % @denominator == 0 }
+
 // Whether this is exactly `numerator / denominator`.
 pub spec fn Fraction.is_exactly(self, numerator: Int, denominator: Int) -> Bool {
   @numerator * denominator == numerator * @denominator

@@ -62,6 +62,12 @@ fn stride_in(world: World, answer: Answer) -> Ratio {
   Ratio(distance(answer, world.ground), steps_in(world, answer))
 }
 
+// The stride as the report spells it, if it isn't a whole number.
+pub fn uneven_stride(world: World, answer: Answer) -> Text? {
+  stride = stride_in(world, answer)
+  if stride.below == 1 { none } else { "{stride}" }
+}
+
 fn bend(name: Str, quantity: Str, asked: Choice, actual: Ratio) -> Bend {
   Bend { name, quantity, wanted: Ratio(asked.wanted, unit), actual }
 }

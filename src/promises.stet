@@ -1,11 +1,14 @@
 // What the animator relies on, stated about the figures and poses that she's shown. Each follows
 // from `is_workable`, so these also check that its definition asks for enough.
+part proofs/promises
+
 import ./numbers { Natural, Whole }
 import ./plan { Plan }
 import ./report { warning_about, warnings }
 import ./rules { has_no_loop, is_workable }
 import ./scene { Scene }
-import ./sheet { pose_at, whole_pixel }
+import ./scroll { Scroll }
+import ./sheet { pose_at, whole_pixel, would_slide }
 import ./solver
 
 pub proof fn everything_returns_to_its_start(scene: Scene, plan: Plan) {
@@ -68,6 +71,33 @@ pub proof fn feet_do_not_slide(scene: Scene, plan: Plan) {
     == stride.numerator * speed.denominator
   claim scene.walk.stride.allows(stride.numerator, stride.denominator)
   claim if scene.walk.stride.is_locked() { stride.equals(scene.walk.stride.wanted) }
+}
+
+// On any sheet that can be printed in whole pixels, the row that's a step after any other, even
+// across the join, shows the ground exactly one stride further on.
+pub proof fn feet_do_not_slide_in_whole_pixels(scene: Scene, plan: Plan, frame: Natural) {
+  require is_workable(scene, plan), scene.layers.any(layer => layer.pace is :ground)
+  require not would_slide(scene, plan, :whole_pixels), frame < plan.frames
+
+  spec ground = scene.ground()
+  spec width = plan.scrolls[ground].width
+  spec stride = plan.stride(scene)
+  spec next = (frame + plan.step_frames(scene.walk)) % plan.frames
+  claim if pose_at(plan, frame) returns now and pose_at(plan, next) returns later {
+    whole_pixel(later.offsets[ground], width) * stride.denominator
+      == (whole_pixel(now.offsets[ground], width) * stride.denominator + stride.numerator)
+        % (width * stride.denominator)
+  }
+
+  prove if pose_at(plan, frame) returns now {
+    whole_pixel(now.offsets[ground], width) == pixel_at(plan.scrolls[ground], plan.frames, frame)
+  }
+
+  prove if pose_at(plan, next) returns later {
+    whole_pixel(later.offsets[ground], width) == pixel_at(plan.scrolls[ground], plan.frames, next)
+  }
+
+  a_whole_stride_is_kept(scene, plan, ground, frame)
 }
 
 pub proof fn depth_is_never_reversed(scene: Scene, plan: Plan, near: Size, far: Size) {

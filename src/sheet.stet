@@ -41,8 +41,13 @@ fn offset_at(scroll: Scroll, frames: Whole, frame: Natural) -> Fraction {
   Fraction(frame * scroll.repeats % frames * scroll.width, frames)
 }
 
+// Rounding a stride that isn't whole would make some steps a pixel longer than others.
+pub fn would_slide(scene: Scene, plan: Plan, precision: Precision) -> Bool {
+  precision is :whole_pixels and not plan.stride(scene).is_whole()
+}
+
 pub fn write_table<E>(scene: Scene, plan: Plan, precision: Precision, print: fn([u8]) fails E) {
-  proved require is_workable(scene, plan)
+  proved require is_workable(scene, plan), not would_slide(scene, plan, precision)
 
   names = column_names(scene)
   widest = widest_cells(plan, precision)
@@ -54,14 +59,14 @@ pub fn write_table<E>(scene: Scene, plan: Plan, precision: Precision, print: fn(
 }
 
 pub fn write_csv<E>(scene: Scene, plan: Plan, precision: Precision, print: fn([u8]) fails E) {
-  proved require is_workable(scene, plan)
+  proved require is_workable(scene, plan), not would_slide(scene, plan, precision)
 
   print(csv_line(column_names(scene)))
   each_row(scene, plan, precision, cells => print(csv_line(cells)))
 }
 
 fn each_row<E>(scene: Scene, plan: Plan, precision: Precision, visit: fn([Text]) fails E) {
-  proved require is_workable(scene, plan)
+  proved require is_workable(scene, plan), not would_slide(scene, plan, precision)
 
   // Each frame of the loop gets one row, in order, and the frame after the loop gets none.
   claim before row(_, _, _, frame) { frame == row.calls.size and frame < plan.frames }
@@ -90,18 +95,6 @@ fn row(scene: Scene, plan: Plan, precision: Precision, frame: Natural) -> List<T
   claim every i, drawing in shown.cycles { result[3 + i] == "{drawing + 1}" }
   claim every i, offset in shown.offsets {
     result[first_layer + i] == offset_text(offset, plan.scrolls[i].width, precision)
-  }
-
-  // In whole pixels, the row that's a step later, even across the join, shows the ground exactly
-  // one stride further on.
-  claim if precision is :whole_pixels {
-    ground = scene.ground()
-    width = plan.scrolls[ground].width
-    stride = plan.stride(scene)
-    later = pose_at(plan, (frame + plan.step_frames(scene.walk)) % plan.frames)
-    whole_pixel(later.offsets[ground], width) * stride.denominator
-      == (whole_pixel(shown.offsets[ground], width) * stride.denominator + stride.numerator)
-        % (width * stride.denominator)
   }
 
   prove every i in 0..plan.scrolls.size { plan.scrolls[i].repeats <= scroll.max_distance } by {

@@ -38,16 +38,17 @@ test "the printed ground moves one stride per step, though each frame is rounded
   }
 }
 
-test "in whole pixels a whole stride is kept, and any other goes to a pixel beside it" {
-  (stride, expected) = each(("100", "100"), ("7.5", "7 8"), ("33 1/3", "33 34"))
+test "in whole pixels a whole stride is kept, and any other would slide" {
+  (stride, is_whole) = each(("100", true), ("300/3", true), ("7.5", false), ("33 1/3", false))
   scene = scene_file.parse("walk: frames 14, stride {stride}\nground: width 330")
-  rows = printed_rows(scene, solver.shortest_loops(scene, 2_000, 1)[0], :whole_pixels)
-  var moves = Set<Int>()
+  plan = solver.shortest_loops(scene, 2_000, 1)[0]
+  expect not would_slide(scene, plan, :thousandths)
+  expect would_slide(scene, plan, :whole_pixels) == not is_whole
+  if not is_whole { return }
+  rows = printed_rows(scene, plan, :whole_pixels)
   for frame, now in rows {
-    moves.add((rows[(frame + 7) % rows.size][3] - now[3]).floor_mod(330))
+    expect (rows[(frame + 7) % rows.size][3] - now[3]).floor_mod(330) == 100
   }
-
-  expect moves.keys().sorted().map(move => "{move}").join(" ") == expected
 }
 
 test "the steps are counted by the retimed walk" {
