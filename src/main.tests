@@ -1071,3 +1071,60 @@ test "with --no-sheet, any stride is reported" with scenarios {
       == CommandResult { stdout: expected }
   })
 }
+
+test "a nearer layer takes another speed, to spare her redrawing the walk" with scenarios {
+  scene = """
+    walk: frames 24, stride 120 ~ 5%
+    layer grass: width 640, speed 11 ~ 25%
+    ground path: width 1920 ~ 5%
+    layer trees: width 960 ~ 5%, speed 5 ~ 20%
+    """
+  expected = """
+    Loop  Frames  Seconds  Steps  Artwork changes  Largest bend
+       1     192        8     16                0  grass speed +21.21%
+
+    Loop 1: 192 frames, 8 s at 24 fps, 16 steps of 120 px
+
+    Layer  Width  Repeats  Px/frame
+    grass    640        4    13 1/3  (wanted 11)
+    path    1920        1        10  (one stride per step)
+    trees    960        1         5
+
+    Cycle  Frames  Repeats
+    walk       24        8
+
+    No artwork needs to change.
+
+    """
+  with_tool(() => {
+    expect run_command("- --loops 1 --no-sheet {each("", "--length 8s")}", input: scene)
+      == CommandResult { stdout: expected }
+  })
+}
+
+test "it's even resized for that" with scenarios {
+  scene = """
+    walk: frames 24, stride 120 ~ 5%
+    layer fence: width 240 ~ 5%, speed 10 ~ 10%
+    ground path: width 240 ~ 5%
+    """
+  expected = """
+    Loop  Frames  Seconds  Steps  Artwork changes  Largest bend
+       1      24        1      2                1  fence width +0.42%
+
+    Loop 1: 24 frames, 1 s at 24 fps, 2 steps of 120 px
+
+    Layer  Width  Repeats  Px/frame
+    fence    241        1   10 1/24  (wanted 10)
+    path     240        1        10  (one stride per step)
+
+    Cycle  Frames  Repeats
+    walk       24        1
+
+    Resize fence from 240 to 241 px (+0.42%).
+
+    """
+  with_tool(() => {
+    expect run_command("- --loops 1 --no-sheet", input: scene) == CommandResult { stdout: expected }
+  })
+}
