@@ -14,7 +14,15 @@ fn divisors(choice: Choice, frames: Int) -> List<Int> {
 }
 
 // Tries every fit for each strip from `at` on, in order of preference, and backs up at a dead end.
-fn fits_from(world: World, frames: Int, steps: Int, at: Int, nearer_distance: Int) -> List<Fit>? {
+// With `keeps_stride`, it passes over the fits that bend the stride.
+fn fits_from(
+  world: World,
+  frames: Int,
+  steps: Int,
+  at: Int,
+  nearer_distance: Int,
+  keeps_stride: Bool,
+) -> List<Fit>? {
   strip = world.strips.get(at) else return List<Fit>()
   times = if at == world.ground { steps } else { frames }
   var options = List<Fit>()
@@ -33,7 +41,10 @@ fn fits_from(world: World, frames: Int, steps: Int, at: Int, nearer_distance: In
   })
 
   for fit in options {
-    rest = fits_from(world, frames, steps, at + 1, fit.width * fit.repeats) else continue
+    is_bent = unit * fit.width * fit.repeats != strip.rate.wanted * times
+    if keeps_stride and at == world.ground and is_bent { continue }
+    rest =
+      fits_from(world, frames, steps, at + 1, fit.width * fit.repeats, keeps_stride) else continue
     return [fit] + rest
   }
 
@@ -44,7 +55,10 @@ fn answer_for(world: World, frames: Int) -> Answer? {
   var cycles = List<Int>()
   for flipbook in world.flipbooks { cycles.push(try divisors(flipbook.frames, frames).first()) }
   for walk in divisors(world.walk, frames).filter(n => n % world.steps == 0) {
-    fits = fits_from(world, frames, frames / walk * world.steps, 0, Int.max_value()) else continue
+    steps = frames / walk * world.steps
+    fits = fits_from(world, frames, steps, 0, Int.max_value(), keeps_stride: true)
+      else fits_from(world, frames, steps, 0, Int.max_value(), keeps_stride: false)
+      else continue
     return Answer { frames, walk, fits, cycles }
   }
 

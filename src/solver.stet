@@ -4,6 +4,7 @@ import ./numbers { Fraction, Positive, Whole, max_number }
 import ./plan { Plan }
 import ./rules {
   cycles_fit, farther_is_slower, has_loop, has_no_loop_between, is_workable, layer_fits, layers_fit,
+  redraws_only_if_it_must,
 }
 import ./scene { Cycle, Layer, Scene, Walk }
 import ./scroll { Course, Scroll }
@@ -15,6 +16,7 @@ const look_ahead = 100
 pub fn shortest_loops(scene: Scene, max_frames: Whole, count: Whole) -> List<Plan> {
   claim never panics
   claim every found in result { is_workable(scene, found) and found.frames <= max_frames }
+  claim every found in result { redraws_only_if_it_must(scene, found) }
   claim every i in 1..result.size { result[i - 1].frames < result[i].frames }
 
   // If there's any workable loop, one is found, and the first is as short as any.
@@ -48,6 +50,7 @@ pub fn shortest_loops(scene: Scene, max_frames: Whole, count: Whole) -> List<Pla
 pub fn loops_lasting(scene: Scene, asked: Lengths, count: Whole) -> List<Plan> {
   claim never panics
   claim every found in result { is_workable(scene, found) and asked.has(found.frames) }
+  claim every found in result { redraws_only_if_it_must(scene, found) }
   claim every i in 1..result.size { result[i - 1].frames < result[i].frames }
   claim has_no_loop_between(
     scene,
@@ -109,6 +112,7 @@ pub fn longest_before(scene: Scene, min_frames: Whole) -> Whole? {
 // Returns a loop of exactly this length, with the walk's timing as close as it can be.
 fn plan_for(scene: Scene, frames: Whole) -> Plan? {
   claim if result is some(found) { is_workable(scene, found) and found.frames == frames }
+  claim if result is some(found) { redraws_only_if_it_must(scene, found) }
   claim if result is none {
     every other: Plan {
       if other.frames == frames { not is_workable(scene, other) }
