@@ -17,6 +17,7 @@ None.
 11. If I stretch my ranges as advised, the same command finds a loop, and no better set of changes would.
 12. I'm never advised to change a locked value, and I'm told that bending can't help only if it can't.
 13. No position on my sheet is more than half a pixel from its exact place, however long the loop is. A layer's full width is the same place as 0.
+14. I'm told to redraw my stride only if no loop of that length, with that timing of the walk, can keep it.
 
 ## Other rules
 - A stride is one step: the distance from one footfall to the next.
@@ -24,7 +25,7 @@ None.
 - Widths and frame counts are whole. Speeds, strides and positions may be fractions of a pixel.
 - Numbers stop at 1,000,000, and so does a loop's length.
 - One loop is listed for each length. Without `--length`, a length is left out if its best fit is just a shorter loop played several times, so a fully locked scene has at most one.
-- Among fits of one length, the walk's timing stays as close as it can. Then each layer chooses, nearest first, leaving room for those behind it.
+- Among fits of one length, the walk's timing stays as close as it can. If any fit with that timing keeps the wanted stride, only those fits count, even where that resizes a nearer layer. Then each layer chooses, nearest first, leaving room for those behind it.
 - The nearest layer chooses first even where that costs a farther one a resize. In a 24-frame loop, `width 24, speed 5 ~ 2` keeps its 5, so `width 120 ~ 10%, speed 5 ~ 10%` behind it is resized to 119, though a 6 in front would have saved that.
 - A layer's artwork is resized only if no allowed speed fits behind the nearer layers' choices, and then by as few pixels as it can be.
 - The ground is the other way round: it's resized before the stride bends, since a new stride means redrawing the walk.

@@ -32,19 +32,19 @@ pub spec fn has_no_loop_between(scene: Scene, shortest: Int, longest: Int) -> Bo
 
 // Whether she's spared redrawing her stride, if any loop of this length and timing would spare her.
 pub spec fn redraws_only_if_it_must(scene: Scene, plan: Plan) -> Bool {
-  keeps_stride(scene, plan) or every other: Plan {
+  steps = plan.frames / plan.walk_frames * scene.walk.steps
+  keeps_stride(scene, plan.scrolls, steps) or every other: Plan {
     if other.frames == plan.frames and other.walk_frames == plan.walk_frames {
-      not (is_workable(scene, other) and keeps_stride(scene, other))
+      not (is_workable(scene, other) and keeps_stride(scene, other.scrolls, steps))
     }
   }
 }
 
 // Whether the ground moves the wanted stride for each step.
-pub spec fn keeps_stride(scene: Scene, plan: Plan) -> Bool {
-  steps = plan.frames / plan.walk_frames * scene.walk.steps
-  every i in 0..min(scene.layers.size, plan.scrolls.size) {
+pub spec fn keeps_stride(scene: Scene, scrolls: [Scroll], steps: Int) -> Bool {
+  every i in 0..min(scene.layers.size, scrolls.size) {
     if scene.layers[i].pace is :ground {
-      scene.walk.stride.wanted.is_exactly(plan.scrolls[i].travel(), steps)
+      scene.walk.stride.wanted.is_exactly(scrolls[i].travel(), steps)
     }
   }
 }

@@ -1,10 +1,11 @@
 // Tries each loop length in turn, shortest first.
+import ./leeway { Leeway }
 import ./lengths { Lengths }
 import ./numbers { Fraction, Positive, Whole, max_number }
 import ./plan { Plan }
 import ./rules {
-  cycles_fit, farther_is_slower, has_loop, has_no_loop_between, is_workable, layer_fits, layers_fit,
-  redraws_only_if_it_must,
+  cycles_fit, farther_is_slower, has_loop, has_no_loop_between, is_workable, keeps_stride,
+  layer_fits, layers_fit, redraws_only_if_it_must,
 }
 import ./scene { Cycle, Layer, Scene, Walk }
 import ./scroll { Course, Scroll }
@@ -120,11 +121,20 @@ fn plan_for(scene: Scene, frames: Whole) -> Plan? {
   }
 
   slowest = try slowest_plan(scene, frames)
-  courses = courses_of(scene, frames, slowest.steps(scene.walk))
+  steps = slowest.steps(scene.walk)
+  courses = courses_of(scene, frames, steps)
 
   // This is why working out their distances can't overflow.
   prove every i in 0..courses.size { slowest.scrolls[i].travel() <= scroll.max_distance } by {
     scroll.distances_between_are_allowed(courses[i], slowest.scrolls[i])
+  }
+
+  // Redrawing the walk costs her most, so any fit that keeps the stride beats all that don't.
+  if not scene.walk.stride.low.equals(scene.walk.stride.high) {
+    keeping = courses_keeping_stride(scene, frames, steps)
+    if slowest_scrolls(keeping) is some(floors) {
+      return Plan { ..slowest, scrolls: closest_scrolls(keeping, floors) }
+    }
   }
 
   Plan { ..slowest, scrolls: closest_scrolls(courses, slowest.scrolls) }
@@ -187,6 +197,19 @@ pub fn courses_of(scene: Scene, frames: Whole, steps: Whole) -> List<Course> {
   }
 
   scene.layers.map(layer => course_of(layer, scene.walk, frames, steps))
+}
+
+// The same, with the stride locked at what she wanted.
+fn courses_keeping_stride(scene: Scene, frames: Whole, steps: Whole) -> List<Course> {
+  claim every scrolls: List<Scroll> {
+    follows(result, scrolls)
+      == (layers_fit(scene, scrolls, frames, steps)
+        and farther_is_slower(scrolls)
+        and keeps_stride(scene, scrolls, steps))
+  }
+
+  walk = Walk { ..scene.walk, stride: Leeway.locked(scene.walk.stride.wanted) }
+  scene.layers.map(layer => course_of(layer, walk, frames, steps))
 }
 
 // A new speed costs the animator nothing, a new width means resizing artwork, and a new stride
