@@ -1128,3 +1128,22 @@ test "it's even resized for that" with scenarios {
     expect run_command("- --loops 1 --no-sheet", input: scene) == CommandResult { stdout: expected }
   })
 }
+
+test "with --length, she's told of a layer that's listed in the wrong place" with scenarios {
+  scene = """
+    walk: frames 24, stride 120
+    layer hills: width 640 ~ 10%, speed 2 ~ 25%
+    ground path: width 960 ~ 5%
+    """
+  with_tool(() => {
+    expect with_length("8s", scene) == CommandResult {
+      exit_code: 1,
+      stderr: told([
+        "no loop has 192 frames",
+        "path is listed behind hills, but can't be slower than it",
+        "192 frames would do with these changes:",
+        "let hills speed go to 10.015625 (+400.78%)",
+      ]),
+    }
+  })
+}
