@@ -722,6 +722,7 @@ fn expect_advice(world: World, shortest: Int, longest: Int) -> List<Text> {
   length = "{shortest}..{longest}"
   span = if shortest == longest { "{shortest}" } else { "{shortest} to {longest}" }
   var expected: List<Text> = ["no loop has {span} frames"]
+  if model.wrong_order(world) is some(line) { expected.push(line) }
   if model.answers_between(world, 1, shortest - 1).last() is some(shorter) {
     expected.push("the nearest shorter loop has {shorter.frames} frames")
   }

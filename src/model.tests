@@ -135,14 +135,21 @@ fn may_be_slower(world: World, far: Int, near: Int) -> Bool {
   })
 }
 
-// What the animator should be told about a scene that has no loop.
-pub fn reason(world: World) -> Text {
+// What the animator should be told about the layers' order, whatever lengths she asks for.
+pub fn wrong_order(world: World) -> Text? {
   for far, strip in world.strips {
     for near in reverse 0..far {
       if may_be_slower(world, far, near) { continue }
       return "{strip.name} is listed behind {world.strips[near].name}, but can't be slower than it"
     }
   }
+
+  none
+}
+
+// What she should be told about a scene that has no loop.
+pub fn reason(world: World) -> Text {
+  if wrong_order(world) is some(line) { return line }
 
   var partial = World { ..world, strips: [], flipbooks: [] }, fitted = "the walk"
   var shortest = answers(partial).first()?.frames else return "the walk alone is longer"
