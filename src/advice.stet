@@ -21,6 +21,7 @@ pub fn explain(scene: Scene, asked: Lengths) -> List<Text> {
   proved require has_no_loop_between(scene, asked.shortest, asked.longest)
 
   var lines: List<Text> = ["no loop has {asked}"]
+  if obstacle.explain_order(scene) is some(line) { lines.push(line) }
   if solver.longest_before(scene, asked.shortest) is some(frames) {
     lines.push("the nearest shorter loop has {frames} frames")
   }

@@ -607,7 +607,7 @@ test "that looks on to 100 times her longest length, and never past a million" w
   })
 }
 
-// What follows the lines about other lengths.
+// What follows the first line, apart from the lines about other lengths.
 fn advice_for(length: Str, scene: Str) -> List<Text> {
   printed = with_length(length, scene)
   expect (printed.exit_code, printed.stdout) == (1, "")
@@ -617,6 +617,10 @@ fn advice_for(length: Str, scene: Str) -> List<Text> {
 }
 
 fn cannot_fit(name: Str) -> Text { "{name} can't fit however far the unlocked values bend" }
+
+fn misplaced(farther: Str, nearer: Str) -> Text {
+  "{farther} is listed behind {nearer}, but can't be slower than it"
+}
 
 test "she's told when no bending would help" with scenarios {
   with_tool(() => {
@@ -647,7 +651,7 @@ test "the part that's named is the first that can't join those before it" with s
     cycles = "cycle bird: frames 9\ncycle flag: frames 5\n"
     expect advice_for("1..500", cycles + locked_walk) == [cannot_fit("flag")]
     expect advice_for("1..500", "{cycles}{locked_walk}layer hedge: width 9, speed 10")
-      == [cannot_fit("hedge")]
+      == [misplaced("hedge", "path"), cannot_fit("hedge")]
   })
 }
 
@@ -665,11 +669,11 @@ test "no stretch takes a walk under 2 frames, or a speed to 0 or past a million"
     expect advice_for(
       "2",
       "walk: frames 2, stride 1/2\nground: width 1\nlayer sky: width 5 ~ 1, speed 2 ~ 1",
-    ) == [cannot_fit("sky")]
+    ) == [misplaced("sky", "ground"), cannot_fit("sky")]
     expect advice_for(
       "2",
       "layer rail: width 5 ~ 1, speed 2 ~ 1\nwalk: frames 2, stride 1000000\nground: width 1",
-    ) == [cannot_fit("ground")]
+    ) == [misplaced("ground", "rail"), cannot_fit("ground")]
   })
 }
 

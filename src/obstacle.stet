@@ -22,8 +22,7 @@ pub fn explain(scene: Scene, max_frames: Whole) -> Text {
 
   names = part_names(scene)
   match find(scene, max_frames) {
-    :out_of_order(nearer, farther) =>
-      "{names[farther]} is listed behind {names[nearer]}, but can't be slower than it"
+    :out_of_order(nearer, farther) => order_text(scene, nearer, farther)
     :long_walk => "the walk alone is longer"
     :misfit(part, frames) => {
       var fitted = "the walk"
@@ -31,6 +30,16 @@ pub fn explain(scene: Scene, max_frames: Whole) -> Text {
       "{frames} frames would do for {fitted}, but {names[part]} can't join in. Let a value bend further"
     }
   }
+}
+
+// Names two layers whose order rules out a loop of any length, as `explain` would.
+pub fn explain_order(scene: Scene) -> Text? {
+  (nearer, farther) = try find_out_of_order(scene)
+  order_text(scene, nearer, farther)
+}
+
+fn order_text(scene: Scene, nearer: Size, farther: Size) -> Text {
+  "{scene.layers[farther].name} is listed behind {scene.layers[nearer].name}, but can't be slower than it"
 }
 
 // Names the first of the walk and the parts that can't fit with those before it, in a loop of any
@@ -96,11 +105,7 @@ fn find(scene: Scene, max_frames: Whole) -> Obstacle {
       and has_no_loop(first_parts(scene, part + 1), max_frames)
   }
 
-  for farther, far in scene.layers {
-    nearer = scene.layers[..farther].find_last_where(near => not can_outrun(near, far, scene.walk))
-      else continue
-    return :out_of_order(nearer, farther)
-  }
+  if find_out_of_order(scene) is some((nearer, farther)) { return :out_of_order(nearer, farther) }
 
   // One cycle of the walk is a loop for a scene that has nothing else.
   prove every length in 1..=max_frames {
@@ -122,6 +127,22 @@ fn find(scene: Scene, max_frames: Whole) -> Obstacle {
   }
 
   panic("the whole scene has no loop")
+}
+
+// Returns the positions of a nearer layer and of a farther one that it can't outrun.
+fn find_out_of_order(scene: Scene) -> (Size, Size)? {
+  claim if result is some((nearer, farther)) {
+    nearer < farther < scene.layers.size
+      and never_outruns(scene.layers[nearer], scene.layers[farther], scene.walk)
+  }
+
+  for farther, far in scene.layers {
+    nearer = scene.layers[..farther].find_last_where(near => not can_outrun(near, far, scene.walk))
+      else continue
+    return (nearer, farther)
+  }
+
+  none
 }
 
 // Whether the layer may scroll like this, in a loop of `frames` whose walk takes `length`.
