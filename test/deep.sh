@@ -46,6 +46,25 @@ at_60_fps() {
 
 at_60_fps 0.1 0.25 0.5 1 2 4 8 15 25 | expect_advice 5s..600s '33500 frames would do'
 
+# Thirty layers, with each mix of these orders, widths and speeds, and the ground first or last.
+# The sky is too slow for any of them to have a loop.
+in_order=$(seq 28 -1 1)
+reversed=$(seq 28)
+shuffled=$(for i in $reversed; do echo $((i * 12 % 29)); done)
+close_together=$(seq 128 -1 101)
+walk='walk: frames 24 ~ 4, stride 360 ~ 5%'
+for numbers in "$in_order" "$reversed" "$shuffled" "$close_together"; do
+  for width in '3840 ~ 5%' '1920 ~ 1%' '997 ~ 1'; do
+    for speed in ' ~ 1%' ' ~ 10%' '/10 ~ 1%' '/10 ~ 10%'; do
+      echo "$numbers" | layers "$width" "$speed" > strips
+      echo "layer sky: width $width, speed 0.05 ~ 10%" >> strips
+      printf '%s\n' "$walk" "ground path: width $width" > ground
+      cat ground strips | expect_advice 5s..60s 'frames would do'
+      cat strips ground | expect_advice 5s..60s 'frames would do'
+    done
+  done
+done
+
 # Reads a scene whose advice for `--length $1` is slow, and expects to see just the lines in the
 # other arguments meanwhile.
 expect_meanwhile() {
