@@ -16,29 +16,27 @@ type Advice = changes(frames: Whole, List<Stretch>) | misfit(name: Text)
 // A loop that her ranges could be stretched to take in.
 data Proposal { plan: Plan, cost: Cost }
 
-// One message for each line.
-pub fn explain(scene: Scene, asked: Lengths) -> List<Text> {
+// Each line is told as soon as it's known, since the advice can take a while.
+pub fn explain(scene: Scene, asked: Lengths, tell: fn(Str)) {
   proved require has_no_loop_between(scene, asked.shortest, asked.longest)
 
-  var lines: List<Text> = ["no loop has {asked}"]
-  if obstacle.explain_order(scene) is some(line) { lines.push(line) }
+  tell("no loop has {asked}")
+  if obstacle.explain_order(scene) is some(line) { tell(line) }
   if solver.longest_before(scene, asked.shortest) is some(frames) {
-    lines.push("the nearest shorter loop has {frames} frames")
+    tell("the nearest shorter loop has {frames} frames")
   }
 
   if solver.shortest_past(scene, asked.longest) is some(frames) {
-    lines.push("the nearest longer loop has {frames} frames")
+    tell("the nearest longer loop has {frames} frames")
   }
 
   match advise(scene, asked) {
-    :misfit(name) => lines.push("{name} can't fit however far the unlocked values bend")
+    :misfit(name) => tell("{name} can't fit however far the unlocked values bend")
     :changes(frames, changes) => {
-      lines.push("{frames} frames would do with these changes:")
-      for change in changes { lines.push(advice_text(scene, change)) }
+      tell("{frames} frames would do with these changes:")
+      for change in changes { tell(advice_text(scene, change)) }
     }
   }
-
-  lines
 }
 
 fn advise(scene: Scene, asked: Lengths) -> Advice {

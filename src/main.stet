@@ -39,11 +39,11 @@ data Options {
 
 Options is cli.Cli { scene as "SCENE", length as "--length LENGTH" }
 
-// Each case holds the message for the user. `shortest` is the length of a loop past her limit.
+// The text is the message for the user. `shortest` is the length of a loop past her limit.
 type Failure =
   | no_loop(Text)
   | limit_too_low(Text, shortest: Whole)
-  | no_such_length(List<Text>)
+  | no_such_length  // She has been told why.
   | sliding_feet(Text)
   | bad_input(Text)
   | lost_output(Text)
@@ -85,7 +85,11 @@ fn shortest_loops(scene: Scene, max_frames: Whole, count: Whole) -> List<Plan> {
 // The same, for --length.
 fn loops_lasting(scene: Scene, asked: Lengths, count: Whole) -> List<Plan> {
   plans = solver.loops_lasting(scene, asked, count)
-  if plans.is_empty() { fail Failure.no_such_length(advice.explain(scene, asked)) }
+  if plans.is_empty() {
+    advice.explain(scene, asked, message => tell(message))
+    fail Failure.no_such_length
+  }
+
   plans
 }
 
@@ -158,10 +162,7 @@ fn main() -> u8 {
           "the shortest loop has {frames} frames, so --max-frames {frames} would find it",
         )
       }
-      :no_such_length(messages) => {
-        for message in messages { tell(message) }
-        1
-      }
+      :no_such_length => 1
       :bad_input(message) => report_error(2, message)
       :lost_output(message) => report_error(3, message)
     }
