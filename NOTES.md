@@ -43,6 +43,7 @@ None.
 - In `--length`, frames are plain digits, and seconds are digits with up to 6 decimals after a point. `.5s`, `1/2s`, `1e3s`, signs and spaces are refused. So is `0s..2s`, which holds frame 0.
 - A width's or a frame count's range is the whole numbers inside what she wrote. So `width 10 ~ 5%` is locked, and the advice sizes a change to `frames 9 ~ 15%` from 8 or 10.
 - `--length` with `--pick` gets advice when there's no loop at all. Following it finds loop 1, and may not find the one that she picked.
+- If two sets of changes tie in every way that the advice is ranked by, either may be given.
 - A range that holds one whole frame count is worded as one length. The lengths in `--length`'s messages have no commas.
 - A loop counts as a replay by the fit that it's listed with, even if another fit of that length isn't one.
 - When it's the walk that can't fit, it's named `walk`, as in the advice. The stride counts with the ground there, since it's the ground that has to fit it.

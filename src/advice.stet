@@ -1,20 +1,25 @@
 // What the animator is told when no loop has a length that she asked for.
 import ./cost { Cost }
 import ./lengths { Lengths }
-import ./lineup
+import ./lineup { Request }
 import ./numbers { Whole }
 import ./obstacle
 import ./plan { Plan }
 import ./report
 import ./rules { cycles_fit, has_loop, has_no_loop_between, is_workable, walk_fits }
 import ./scene { Cycle, Scene, Walk }
+import ./search { Search }
 import ./solver
 import ./stretch { Stretch, Value }
 
 type Advice = changes(frames: Whole, List<Stretch>) | misfit(name: Text)
 
-// A loop that her ranges could be stretched to take in.
-data Proposal { plan: Plan, cost: Cost }
+// A loop that her ranges could be stretched to take in. Its layers are left to the search.
+data Proposal { frames: Whole, walk_frames: Whole, cycle_frames: List<Whole>, search: Search }
+
+spec fn Proposal.fits(self, scene: Scene) -> Bool {
+  walk_fits(scene.walk, @walk_frames, @frames) and cycles_fit(scene.cycles, @cycle_frames, @frames)
+}
 
 // Each line is told as soon as it's known, since the advice can take a while.
 pub fn explain(scene: Scene, asked: Lengths, tell: fn(Str)) {
@@ -98,19 +103,23 @@ fn cheapest_plan(scene: Scene, loose: Scene, asked: Lengths) -> Plan? {
 
   var best: Proposal? = none
   for walk_frames in timings(scene.walk, loose.walk, asked.longest) {
-    invariant if best is some(found) {
-      is_workable(loose, found.plan) and asked.has(found.plan.frames)
-    }
+    invariant if best is some(found) { found.fits(loose) and asked.has(found.frames) }
+
+    retiming = cost.of_whole(:walk, scene.walk.frames, walk_frames)
 
     // A longer loop has finer steps of speed, so it's likelier to rule the others out early.
     for plays in reverse asked.shortest.ceil_div(walk_frames)..asked.longest / walk_frames + 1 {
-      frames = plays * walk_frames
-      better = proposal_for(scene, loose, walk_frames, frames, price => beats(price, frames, best))
+      if best is some(found) and found.search.best.cost.is_below(retiming) { break }
+      better = proposal_for(scene, loose, walk_frames, plays * walk_frames, retiming, edit best)
       if better is not none { best = better }
     }
   }
 
-  best?.plan
+  Proposal { frames, walk_frames, cycle_frames, search } = take try best
+  scrolls = search.finish()
+  courses = solver.courses_of(loose, frames, frames / walk_frames * scene.walk.steps)
+  if not solver.are_followed_by(courses, scrolls) { panic("every band is within the loose ranges") }
+  Plan { frames, walk_frames, scrolls, cycle_frames }
 }
 
 // Her own timings come first, since a loop that keeps one can rule out all the others.
@@ -125,42 +134,34 @@ fn timings(asked: Walk, loose: Walk, longest: Whole) -> List<Whole> {
   found.sorted_by(length => (length - length.clamp(asked.frames.low, asked.frames.high)).abs())
 }
 
-// A tie goes to the shorter loop.
-fn beats(price: Cost, frames: Whole, best: Proposal?) -> Bool {
-  other = best else return true
-  if frames < other.plan.frames {
-    not other.cost.is_below(price)
-  } else {
-    price.is_below(other.cost)
-  }
-}
-
-// Returns the cheapest loop with this timing and length, if there's one that she `can_afford`.
+// Returns a proposal with this timing and length, if there's one that beats `best`. Finding that
+// out may take `best`'s own search further.
 fn proposal_for(
   scene: Scene,
   loose: Scene,
   walk_frames: Whole,
   frames: Whole,
-  can_afford: fn(Cost) -> Bool,
+  retiming: Cost,
+  edit best: Proposal?,
 ) -> Proposal? {
   proved require loose == stretch.loosened(scene), walk_fits(loose.walk, walk_frames, frames)
-  claim if result is some(found) {
-    is_workable(loose, found.plan) and found.plan.frames == frames
+  claim if result is some(found) { found.fits(loose) and found.frames == frames }
+
+  (cycle_frames, cycles_cost) = try cheapest_cycles(scene.cycles, loose.cycles, frames)
+  steps = frames / walk_frames * scene.walk.steps
+  request = Request {
+    asked: solver.courses_of(scene, frames, steps),
+    loose: solver.courses_of(loose, frames, steps),
+    spent: cycles_cost.plus(retiming),
   }
 
-  retiming = cost.of_whole(:walk, scene.walk.frames, walk_frames)
-  if not can_afford(retiming) { return none }
-  (cycle_frames, cycles_cost) = try cheapest_cycles(scene.cycles, loose.cycles, frames)
-  spent = cycles_cost.plus(retiming)
-  steps = frames / walk_frames * scene.walk.steps
-  layers = try lineup.cheapest(
-    solver.courses_of(scene, frames, steps),
-    solver.courses_of(loose, frames, steps),
-    price => can_afford(spent.plus(price)),
-  )
+  found = if edit best is some(other) {
+    other.search.challenge(request, wins_a_tie: frames < other.frames)
+  } else {
+    search.start(request)
+  }
 
-  plan = Plan { frames, walk_frames, scrolls: layers.scrolls, cycle_frames }
-  Proposal { plan, cost: spent.plus(layers.cost) }
+  Proposal { frames, walk_frames, cycle_frames, search: try found }
 }
 
 fn cheapest_cycles(asked: [Cycle], loose: [Cycle], frames: Whole) -> (List<Whole>, Cost)? {

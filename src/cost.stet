@@ -19,7 +19,7 @@ pub const unchanged = Ratio { larger: 1, smaller: 1 }
 // `sizes` has one for each change, largest first, but a *blurred* cost leaves out the smallest.
 // Adding the same changes to two costs never reverses their order, which is why each part of a
 // scene can be chosen by itself.
-pub type Cost { redraws: Int, changes: Int, sizes: List<Ratio>, non_speeds: Int }
+pub type Cost { redraws: Int, pub readonly changes: Int, sizes: List<Ratio>, non_speeds: Int }
 
 // The last whole number inside a stretched range. It's exact if the range ends right there.
 pub data End { total: i128, is_exact: Bool }

@@ -1,162 +1,155 @@
-// Finds the cheapest way to fit all the layers to one loop, when their ranges may be stretched.
+// Fits all the layers to one loop as cheaply as it can, when their ranges may be stretched.
 //
-// A layer may have 10^12 distances to choose from, so they're kept in spans. Each span has a bound,
-// which is a cost that none of its distances can beat. The span with the lowest bound is refined
-// until it's known to meet its bound, and then no other distance can do better.
-import ./cost { Cost, Kind }
-import ./numbers { Natural }
+// A layer may have 10^12 distances to choose from, each at its own cost. So costs are blurred by
+// some marks, which are sizes of change, largest first. A change has to be the size of a mark, or
+// else smaller than them all, and the small ones count alike. That leaves a layer just a few
+// choices, and in each it leaves the most room in front by being as slow as it can. search.stet
+// finds the marks that make the answer exact.
+import ./cost { Cost, Kind, Ratio }
+import ./leeway { Leeway, WholeLeeway }
+import ./numbers { Natural, Whole }
 import ./scroll { Course, Distance, Scroll, fastest, max_distance, slowest }
-import ./solver
 import ./stretch
 
-// A scroll for each layer, nearest first.
+// One length and timing. `asked` has her own ranges, and `loose` has them stretched as far as they
+// go. `spent` is the cost of the walk's frames and the cycles.
+pub data Request { asked: List<Course>, loose: List<Course>, spent: Cost }
+
+// A scroll for each layer, nearest first. The cost is exact, and includes what was spent.
 pub data Lineup { scrolls: List<Scroll>, cost: Cost }
 
-// The distances from `least` to `most`, which are all too slow for the layer's range, all inside it
-// or all too fast.
-type Span {
-  least: Natural,
-  most: Natural,
-  scroll: Scroll,            // The most promising one.
-  hoped_for: Natural,        // The distance that `own` supposes, which may not be the scroll's.
-  own: Cost,                 // No scroll in the span costs this layer less.
-  behind: Cost,              // Nor can the layers behind it cost less than this.
-  bound: Cost,               // The sum of those two.
-  is_settled: Bool = false,  // Whether `scroll` is known to meet the bound.
+// Widths, or distances, that a layer can have for the same blurred cost.
+data Band { least: Distance, most: Distance, cost: Cost }
+
+// A way to fit one layer and all those behind it.
+data Stack {
+  scroll: Scroll,
+  to_outrun: Natural,  // The least distance for a layer in front.
+  behind: Size,        // Which of the next layer's stacks this one is built on.
+  cost: Cost,          // It's blurred.
 }
 
-// `asked` has her own ranges, and `loose` has them stretched as far as they go. Each layer's spans
-// hold every distance that it can have, and are sorted by their bounds.
-type Search { asked: List<Course>, loose: List<Course>, spans: List<List<Span>> }
-
-// Returns none if the layers can't fit however they're stretched, or as soon as it's clear that
-// they'd cost more than `can_afford` allows.
-pub fn cheapest(asked: [Course], loose: [Course], can_afford: fn(Cost) -> Bool) -> Lineup? {
-  claim if result is some(found) { solver.follows(loose, found.scrolls) }
-
-  floors = try solver.slowest_scrolls(loose)
-  var search = Search { asked, loose, spans: asked.map(_ => List<Span>()) }
-  for layer in reverse 0..asked.size {
-    least = floors[layer].distance()
-    low = asked[layer].least_distance()
-    high = asked[layer].most_distance()
-    search.add_span(layer, least, low - 1)
-    search.add_span(layer, max(least, low), high)
-    search.add_span(layer, max(least, high + 1), loose[layer].most_distance())
-    if not can_afford(search.bound(layer, max_distance)) { return none }
+// Returns a lineup whose blurred cost is least, if the marks allow one that she `can_afford`.
+pub fn Request.cheapest(self, marks: [Ratio], can_afford: fn(Cost) -> Bool) -> Lineup? {
+  still = Scroll { width: 1, repeats: 0 }
+  var stacks = @asked.map(_ => List<Stack>())
+  stacks.push([Stack { scroll: still, to_outrun: 0, behind: 0, cost: @spent.blurred(marks) }])
+  for i in reverse 0..@asked.size {
+    stacks[i] = stacks_on(stacks[i + 1], @asked[i], @loose[i], marks, can_afford)
+    if stacks[i].is_empty() { return none }
   }
 
-  var scrolls = List<Scroll>(), most = max_distance
-  for layer in 0..asked.size {
-    while not search.refine(layer, most) {
-      if not can_afford(search.bound(0, max_distance)) { return none }
-    }
-
-    scrolls.push(search.spans[layer][search.lowest(layer, most)].scroll)
-    most = scrolls[layer].distance() - 1
+  var scrolls = List<Scroll>(), total = @spent, at = stacks[0].size - 1, room = max_distance
+  for i, course in @asked {
+    scroll = eased(stacks[i][at].scroll, course, @loose[i], room)
+    scrolls.push(scroll)
+    total = total
+      .plus(cost.of_whole(:artwork, course.width, scroll.width))
+      .plus(cost.of_rate(rate_kind(course), course.rate, scroll.distance(), course.count))
+    at = stacks[i][at].behind
+    room = scroll.distance() - 1
   }
 
-  if not solver.are_followed_by(loose, scrolls) { panic("every span is within the loose ranges") }
-  Lineup { scrolls, cost: search.bound(0, max_distance) }
+  Lineup { scrolls, cost: total }
 }
 
-// Finds the span with the lowest bound, for a layer that may go no further than `most`.
-fn Search.lowest(self, layer: Size, most: Int) -> Size {
-  @spans[layer].find_where(span => span.least <= most)
-    else panic("a nearer layer always leaves room for this one's slowest scroll")
+fn rate_kind(course: Course) -> Kind {
+  if course.spares is :rate { :walk } else { :speed }
 }
 
-// This layer and those behind it can't cost less than this, if it goes no further than `most`.
-fn Search.bound(self, layer: Size, most: Int) -> Cost {
-  if layer == @spans.size { Cost.zero() } else { @spans[layer][@lowest(layer, most)].bound }
-}
+// Puts one more layer in front. Both `behind` and the result are as `worth_keeping` returns them.
+fn stacks_on(
+  behind: [Stack],
+  asked: Course,
+  loose: Course,
+  marks: [Ratio],
+  can_afford: fn(Cost) -> Bool,
+) -> List<Stack> {
+  widths =
+    bands(:artwork, asked.width.as_fractions(), 1, (loose.width.low, loose.width.high), marks)
+  limits = (loose.least_distance(), loose.most_distance())
+  distances = bands(rate_kind(asked), asked.rate, asked.count, limits, marks)
+  var found = List<Stack>()
+  for width in widths {
+    range = WholeLeeway { low: width.least, wanted: width.least, high: width.most }
+    for distance in distances {
+      own = Cost.zero().plus(width.cost).plus(distance.cost)
+      var next = behind.partition_point(stack => not can_afford(stack.cost.plus(own)))
+      while next < behind.size and behind[next].to_outrun <= distance.most {
+        scroll = slowest(range, max(behind[next].to_outrun, distance.least))
+        if scroll.distance() > distance.most { break }
 
-// Returns true if the lowest span's scroll meets its bound within `most`, and otherwise takes one
-// step toward that. Most lengths turn out to cost too much long before their search would end.
-fn Search.refine(edit self, layer: Size, most: Int) -> Bool {
-  at = @lowest(layer, most)
-  room = @spans[layer][at].most - 1
-  hoped_for = @spans[layer][at].hoped_for
-  distance = @spans[layer][at].scroll.distance()
-  if @spans[layer][at].is_settled and distance <= most { return true }
-  if room >= most {
-    @split(layer, at, most)
-    return false
-  }
-
-  // The bound gives the layers behind all the room that the span could, and the scroll may not.
-  // They're settled first, since splitting for a guess of theirs makes far more spans.
-  if layer + 1 < @spans.size {
-    if @raise_bound(layer, at) or not @refine(layer + 1, room) { return false }
-    rival = @spans[layer + 1][@lowest(layer + 1, room)].scroll.distance()
-    if rival >= distance {
-      @split(layer, at, (distance + rival) / 2)
-      return false
+        // This scroll may outrun several stacks, and the last of them is the cheapest.
+        next = behind.partition_point(stack => stack.to_outrun <= scroll.distance())
+        total = behind[next - 1].cost.plus(own)
+        found.push(Stack {
+          scroll,
+          to_outrun: scroll.distance() + 1,
+          behind: next - 1,
+          cost: total,
+        })
+      }
     }
   }
 
-  if hoped_for != distance {
-    @split(layer, at, (hoped_for + distance - 1) / 2)
-    return false
+  worth_keeping(found)
+}
+
+// Sorts the stacks from slowest to fastest, and keeps each that's cheaper than all the slower ones.
+fn worth_keeping(take stacks: List<Stack>) -> List<Stack> {
+  stacks.sort_by(stack => stack.to_outrun)
+  var kept = List<Stack>()
+  for stack in take stacks {
+    if kept.last() is some(last) {
+      if not stack.cost.is_below(last.cost) { continue }
+      if last.to_outrun == stack.to_outrun { _ = kept.pop() }
+    }
+
+    kept.push(stack)
   }
 
-  @spans[layer][at].is_settled = true
-  true
+  kept
 }
 
-// Returns true if the layers behind have turned out to cost more than the span's bound allowed for.
-fn Search.raise_bound(edit self, layer: Size, at: Size) -> Bool {
-  behind = @spans[layer + 1][@lowest(layer + 1, @spans[layer][at].most - 1)].bound
-  if not @spans[layer][at].behind.is_below(behind) { return false }
-  raised = Span { ..@spans[layer][at], behind, bound: behind.plus(@spans[layer][at].own) }
-  @spans[layer].remove(at)
-  @insert(layer, raised)
-  true
-}
+// What the marks allow of a range that's taken `count` times over, within the limits of any
+// stretch. The band of small changes overlaps her own range, where the free band is the cheaper.
+fn bands(
+  kind: Kind,
+  range: Leeway,
+  count: Whole,
+  limits: (Natural, Natural),
+  marks: [Ratio],
+) -> List<Band> {
+  (low, high) = cost.reach(range, count, cost.unchanged)
+  var found = List<Band>(), least = i128(limits.0), most = i128(limits.1)
+  if low.total <= high.total { found.push(Band(low.total, high.total, Cost.zero())) }
+  if low.total <= least and most <= high.total { return found }
+  for mark in marks {
+    (below, above) = cost.reach(range, count, mark)
+    for end in [below, above] {
+      if end.is_exact and least <= end.total <= most {
+        found.push(Band(end.total, end.total, Cost.of(kind, mark.larger, mark.smaller)))
+      }
+    }
 
-// The first part ends at `cut`.
-fn Search.split(edit self, layer: Size, at: Size, cut: Natural) {
-  span = @spans[layer].remove(at)
-  @add_span(layer, span.least, cut)
-  @add_span(layer, cut + 1, span.most)
-}
-
-// A span that the layer has no scroll for is left out.
-fn Search.add_span(edit self, layer: Size, least: Natural, most: Int) {
-  if least > most { return }
-  course = @asked[layer]
-  scroll = promising_scroll(course, @loose[layer], least, most) else return
-
-  // If both values have to change, another width may let the rate come closer to its range.
-  is_resized = not course.width.has(scroll.width)
-  hoped_for = if is_resized and least > course.most_distance() {
-    least
-  } else if is_resized and most < course.least_distance() {
-    most
-  } else {
-    scroll.distance()
+    least = max(least, if below.is_exact { below.total + 1 } else { below.total })
+    most = min(most, if above.is_exact { above.total - 1 } else { above.total })
   }
 
-  rate_kind: Kind = if course.spares is :rate { :walk } else { :speed }
-  own = cost.of_whole(:artwork, course.width, scroll.width)
-    .plus(cost.of_rate(rate_kind, course.rate, hoped_for, course.count))
-  behind = @bound(layer + 1, most - 1)
-  @insert(layer, Span { least, most, scroll, hoped_for, bound: behind.plus(own), own, behind })
+  if least <= most { found.push(Band(least, most, Cost.small(kind))) }
+  found
 }
 
-// It goes ahead of any that it ties with, so that one span is followed down to its end.
-fn Search.insert(edit self, layer: Size, take span: Span) {
-  at = @spans[layer].partition_point(other => other.bound.is_below(span.bound))
-  @spans[layer].insert(at, span)
+fn Band.new(least: i128, most: i128, take cost: Cost) -> Band {
+  Band { least: Int(least), most: Int(most), cost }
 }
 
-// Chooses among the scrolls from `least` to `most` whose width costs least. If they're too fast it
-// returns the slowest, and otherwise the fastest, which leaves the most room behind it.
-fn promising_scroll(asked: Course, loose: Course, least: Distance, most: Distance) -> Scroll? {
-  is_too_fast = least > asked.most_distance()
-  unresized = if is_too_fast { slowest(asked.width, least) } else { fastest(asked.width, most) }
-  if least <= unresized.distance() <= most { return unresized }
-
-  width = try stretch.nearest_divisor(asked.width, loose.width, least, most)
-  Scroll { width, repeats: if is_too_fast { least.ceil_div(width) } else { most / width } }
+// Lets a layer speed up toward its range, as far as `room`, which never costs more. Otherwise a
+// small change is often only just under the marks, and the search takes many more tries.
+fn eased(scroll: Scroll, asked: Course, loose: Course, room: Natural) -> Scroll {
+  most = max(scroll.distance(), min(room, asked.most_distance()))
+  if asked.width.has(scroll.width) { return fastest(asked.width, most) }
+  width = stretch.nearest_divisor(asked.width, loose.width, scroll.distance(), most)
+    else panic("the scroll's own width would do")
+  Scroll { width, repeats: most / width }
 }

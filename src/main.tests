@@ -789,6 +789,22 @@ test "it also is for fresh scenes" (seed: u64) with scenarios {
   with_tool(() => { _ = advice_on_random_scenes(seed, :small, 3) })
 }
 
+test "and for deep scenes, whose changes often tie" with scenarios {
+  set_time_limit(120s)
+  with_tool(() => {
+    var rng = random.new(7), counts = List<Int>()
+    while counts.size < 100 {
+      world = worlds.deep_world(edit rng)
+      shortest = 4 + rng.below(world.longest)
+      longest = shortest + rng.below(6)
+      if model.shortest_length(world, longest, from: shortest) is not none { continue }
+      counts.push(expect_advice(world, shortest, longest).size)
+    }
+
+    expect counts.count(changes => changes >= 15) >= 20
+  })
+}
+
 test "a change of speed beats another change of the same size, even in a longer loop"
     with scenarios {
   scene = """

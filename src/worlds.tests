@@ -138,6 +138,33 @@ pub fn crowded_world(edit rng: random.Rng, scale: Scale) -> World {
   world
 }
 
+// Up to thirty layers that all bend a little. They share a few widths and speeds, so that many
+// changes tie in size.
+pub fn deep_world(edit rng: random.Rng) -> World {
+  var strips = List<Strip>()
+  for i in 0..10 + rng.below(21) {
+    width = either_way(4 * (1 + rng.below(3)), "")
+    strips.push(Strip { name: "strip{i}", width, rate: either_way(6 * (1 + rng.below(8)), "/6") })
+  }
+
+  if rng.below(2) == 0 { strips.sort_by(strip => -strip.rate.wanted) }
+  ground = rng.below(strips.size)
+  strips[ground].rate = either_way(6 * (2 + rng.below(15)), "/6")
+  walk = random_walk(edit rng, 2, 2)
+  World { walk, steps: 2, strips, ground, flipbooks: [], longest: 24 }
+}
+
+// A count of wholes, or of sixths if the suffix is "/6", that may bend by one.
+fn either_way(count: Int, suffix: Str) -> Choice {
+  size = if suffix.is_empty() { unit } else { sixth }
+  Choice {
+    low: (count - 1) * size,
+    wanted: count * size,
+    high: (count + 1) * size,
+    written: "{count}{suffix} ~ 1{suffix}",
+  }
+}
+
 pub fn World.written(self) -> Text {
   var text =
     "walk: frames {@walk.written}, steps {@steps}, stride {@strips[@ground].rate.written}\n"
