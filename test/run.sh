@@ -44,9 +44,21 @@ if [ -c /dev/full ]; then
   expect_exit 3 sh -c '"$PROGRAM" scene --csv > /dev/full'
   expect_text err 'the output is incomplete'
 
-  # The sheet doesn't depend on standard error.
-  expect_exit 0 sh -c '"$PROGRAM" scene --csv 2> /dev/full'
+  # Nor is she given one without its artwork changes, or its warnings.
+  printf 'walk: frames 4, stride 20\nground path: width 20\n' > warned
+  for file in scene warned; do
+    expect_exit 3 sh -c '"$PROGRAM" "$1" --csv 2> /dev/full' - "$file"
+    test ! -s out
+  done
+
+  # Nothing else depends on standard error.
+  sed 's/1000 ~ 5%/960/' scene > exact
+  expect_exit 0 sh -c '"$PROGRAM" exact --csv 2> /dev/full'
   expect_text out '96,8,24,950.000'
+  expect_exit 0 sh -c '"$PROGRAM" scene 2> /dev/full'
+  expect_exit 1 sh -c '"$PROGRAM" scene --csv --max-frames 95 2> /dev/full'
+  expect_exit 1 sh -c '"$PROGRAM" scene --csv --length 95 2> /dev/full'
+  expect_exit 2 sh -c '"$PROGRAM" missing --csv 2> /dev/full'
 fi
 
 expect_exit 0 "$PROGRAM" --help
