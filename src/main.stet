@@ -135,11 +135,25 @@ fn run(options: Options) {
 // What the report would have said, and a CSV sheet has no room for.
 fn tell_notes(scene: Scene, plan: Plan) {
   proved require is_workable(scene, plan)
-  claim every task in report.artwork_tasks(scene, plan) { tell(task) called }
-  claim every warning in report.warnings(scene, plan) { tell(warning) called }
+  claim if succeeds {
+    every task in report.artwork_tasks(scene, plan) { deliver(task) returned _ }
+  }
 
-  for task in report.artwork_tasks(scene, plan) { tell(task) }
-  for warning in report.warnings(scene, plan) { tell(warning) }
+  claim if succeeds {
+    every warning in report.warnings(scene, plan) { deliver(warning) returned _ }
+  }
+
+  for task in report.artwork_tasks(scene, plan) { deliver(task) }
+  for warning in report.warnings(scene, plan) { deliver(warning) }
+}
+
+// Prints a line that she can't do without.
+fn deliver(message: Str) {
+  claim if succeeds {
+    Stderr.write("cleanloop: {system.unquoted_line(message)}\n".bytes) returned :done
+  }
+
+  tell(message)
 }
 
 // Prints one line on standard error.
