@@ -10,7 +10,7 @@ None.
 4. A farther layer never moves as fast as a nearer one. That's in the exact motion, before the sheet rounds it.
 5. A value that I locked never changes, and no other bends further than I allowed.
 6. No workable loop is shorter than the first one I'm shown, and I'm told that there's none only if there's none. With `--length`, that's among the lengths that I asked for.
-7. Whichever way I print a loop, I'm told of every change to my artwork that it needs.
+7. Whichever way I print a loop, I'm told of every change to my artwork that it needs. I'm never given a sheet unless every one has been written out for me.
 8. I'm warned of just those layers that move half their width or more in a frame, in the exact motion.
 9. If I'm told a `--max-frames` to try, it finds a loop, and no lower one does.
 10. With `--length`, every loop that I'm shown has a length that I asked for.
@@ -37,7 +37,7 @@ None.
 - A line, and so a comment, ends at LF, CR LF, a lone CR or any other of Unicode's line breaks.
 - A number has at most 6 decimals, and a percentage at most 2. More are refused, not rounded. A speed, a stride or a bend may also be written like `.5` or `1e3`.
 - A `--pick` past `--loops` lengthens the list.
-- With `--csv`, the picked loop's artwork changes and then its warnings go to standard error. They're printed before the sheet, so a sheet that's cut short doesn't lose them.
+- With `--csv`, the picked loop's artwork changes and then its warnings go to standard error. They're printed before the sheet, so a sheet that's cut short doesn't lose them. A closed standard error, or a pipe with no reader, counts as failing to write them.
 - A warning goes by the layer's exact solved speed and its width after any resizing. The ground can get one, and exactly half counts. It doesn't affect which loops are listed or chosen.
 - When no loop fits in `--max-frames`, the search looks on to 100 times that limit, inclusive, and never past 1,000,000. It names the shortest loop that it finds there, whatever `--pick` says.
 - In `--length`, frames are plain digits, and seconds are digits with up to 6 decimals after a point. `.5s`, `1/2s`, `1e3s`, signs and spaces are refused. So is `0s..2s`, which holds frame 0.

@@ -147,16 +147,20 @@ fn tell_notes(scene: Scene, plan: Plan) {
   for warning in report.warnings(scene, plan) { deliver(warning) }
 }
 
-// Prints a line that she can't do without.
+// Prints one line on standard error, and fails if it can't.
 fn deliver(message: Str) {
   claim if succeeds {
     Stderr.write("cleanloop: {system.unquoted_line(message)}\n".bytes) returned :done
   }
 
-  tell(message)
+  if Stderr.write("cleanloop: {system.unquoted_line(message)}\n") is :failed(_) {
+    fail Failure.lost_output(
+      "there's no sheet, since its artwork changes and warnings couldn't be written"
+    )
+  }
 }
 
-// Prints one line on standard error.
+// The same for a failure's message. The exit code still tells of the failure if the line is lost.
 fn tell(message: Str) { Log.line("cleanloop: {system.unquoted_line(message)}") }
 
 fn report_error(exit_code: u8, message: Str) -> u8 {

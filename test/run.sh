@@ -61,6 +61,9 @@ if [ -c /dev/full ]; then
   expect_exit 2 sh -c '"$PROGRAM" missing --csv 2> /dev/full'
 fi
 
+expect_exit 3 sh -c '"$PROGRAM" scene --csv 2>&-'
+test ! -s out
+
 expect_exit 0 "$PROGRAM" --help
 expect_text out usage
 expect_text out --whole-pixels
