@@ -14,8 +14,6 @@ proof fn a_whole_stride_is_kept(scene: Scene, plan: Plan, ground: Size, frame: N
     == (pixel_at(scroll, plan.frames, frame) * steps + scroll.travel()) % (scroll.width * steps)
 
   spec stride = scroll.travel() / steps
-  prove wait * steps == plan.frames
-  prove wait * scroll.travel() == stride * plan.frames
   whole_moves_are_kept(scroll, plan.frames, frame, wait, stride)
 }
 
