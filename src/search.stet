@@ -5,6 +5,7 @@ import ./cost { Ratio }
 import ./lineup { Lineup, Request }
 import ./scroll { Scroll }
 
+// This only affects how long the search takes.
 const few_changes = 3
 
 // `marks` are the largest sizes of change in `best`, each just once. No lineup for the request is
