@@ -20,6 +20,13 @@ fn with_tool(commands: fn()) {
 
 fn told(messages: [Text]) -> Text { messages.map(message => "cleanloop: {message}\n").join("") }
 
+// The messages on standard error, which must have nothing else on it.
+fn messages_in(printed: CommandResult) -> List<Text> {
+  messages = printed.stderr.lines().map(line => copy line.trim_prefix("cleanloop: "))
+  expect printed.stderr == told(messages)
+  messages
+}
+
 fn refusal(exit_code: u8, message: Str) -> CommandResult {
   CommandResult { exit_code, stderr: told([message]) }
 }
@@ -274,7 +281,7 @@ fn expect_printout(world: World, loops: [model.Answer], search: Str, edit rng: r
     printout.expect_report(world, listed, pick, is_whole, printed.stdout)
 
     expect csv.exit_code == 0
-    printout.expect_csv_notes(world, loops[pick - 1], csv.stderr)
+    printout.expect_csv_notes(world, loops[pick - 1], messages_in(csv))
     expect csv.stdout.replace(`"`, "").lines().map(line => copy line)
       == printout.sheet_lines(world, loops[pick - 1], is_whole).map(line => line.replace(" ", ","))
   }
@@ -457,16 +464,7 @@ test "a reader that goes away ends the tool with 141" with scenarios {
   })
 }
 
-const country_walk = """
-  fps: 24
-  walk: frames 24, steps 2, stride 120
-  layer fence:  width 700,        speed 14 ~ 10%
-  ground path:  width 1000 ~ 5%
-  layer trees:  width 900 ~ 4%,   speed 5 ~ 5%
-  layer hills:  width 640 ~ 10%,  speed 2 ~ 25%
-  layer sky:    width 1920,       speed 0
-  cycle bird: frames 9 ~ 1
-  """
+const country_walk: Str = embed "../examples/country-walk.scene"
 
 // This loops every 96 frames.
 const locked_walk = "walk: frames 24, stride 120\nground path: width 960\n"
@@ -580,40 +578,47 @@ fn with_length(length: Str, scene: Str) -> CommandResult {
   run_command("- --length {length}", input: scene)
 }
 
-// The lines about other lengths, for a command that finds no loop.
-fn nearest(length: Str, scene: Str) -> List<Text> {
+// What she's told when no loop has a length that she asked for, in the order that it's printed.
+data Explanation { heading: Text, wrong_order: Text?, nearest: List<Text>, advice: List<Text> }
+
+fn explanation(length: Str, scene: Str) -> Explanation {
   printed = with_length(length, scene)
   expect (printed.exit_code, printed.stdout) == (1, "")
-  printed.stderr.lines().filter_map(line => copy line.strip_prefix("cleanloop: the nearest "))
+  var rest = messages_in(printed), nearest = List<Text>()
+  heading = rest.remove(0)
+  wrong_order: Text? = if rest[0].contains(" is listed behind ") { rest.remove(0) } else { none }
+  while rest[0].starts_with("the nearest ") {
+    nearest.push(rest.remove(0).trim_prefix("the nearest "))
+  }
+
+  Explanation { heading, wrong_order, nearest, advice: rest }
 }
 
 test "she's told of the nearest loops on either side, counting replays" with scenarios {
   with_tool(() => {
-    expect nearest("200", locked_walk)
+    expect explanation("200", locked_walk).nearest
       == ["shorter loop has 192 frames", "longer loop has 288 frames"]
-    expect nearest("1153..1247", locked_walk)
+    expect explanation("1153..1247", locked_walk).nearest
       == ["shorter loop has 1152 frames", "longer loop has 1248 frames"]
-    expect nearest("95", locked_walk) == ["longer loop has 96 frames"]
+    expect explanation("95", locked_walk).nearest == ["longer loop has 96 frames"]
   })
 }
 
 test "that looks on to 100 times her longest length, and never past a million" with scenarios {
   with_tool(() => {
-    expect nearest("2..3", scene_lasting(300)) == ["longer loop has 300 frames"]
-    expect nearest("2..3", scene_lasting(301)) == []
-    expect nearest("999999", scene_lasting(500_000))
+    expect explanation("2..3", scene_lasting(300)).nearest == ["longer loop has 300 frames"]
+    expect explanation("2..3", scene_lasting(301)).nearest == []
+    expect explanation("999999", scene_lasting(500_000)).nearest
       == ["shorter loop has 500000 frames", "longer loop has 1000000 frames"]
-    expect nearest("1000000", scene_lasting(9901)) == ["shorter loop has 990100 frames"]
+    expect explanation("1000000", scene_lasting(9901)).nearest == ["shorter loop has 990100 frames"]
   })
 }
 
-// What follows the first line, apart from the lines about other lengths.
+// The advice for a scene whose layers aren't said to be out of order.
 fn advice_for(length: Str, scene: Str) -> List<Text> {
-  printed = with_length(length, scene)
-  expect (printed.exit_code, printed.stdout) == (1, "")
-  printed.stderr.lines()[1..]
-    .map(line => copy line.trim_prefix("cleanloop: "))
-    .filter(line => not line.starts_with("the nearest "))
+  explained = explanation(length, scene)
+  expect explained.wrong_order is none
+  explained.advice
 }
 
 fn cannot_fit(name: Str) -> Text { "{name} can't fit however far the unlocked values bend" }
@@ -650,8 +655,10 @@ test "the part that's named is the first that can't join those before it" with s
     // The bird fits 288 frames and the flag 480, but no length does for both.
     cycles = "cycle bird: frames 9\ncycle flag: frames 5\n"
     expect advice_for("1..500", cycles + locked_walk) == [cannot_fit("flag")]
-    expect advice_for("1..500", "{cycles}{locked_walk}layer hedge: width 9, speed 10")
-      == [misplaced("hedge", "path"), cannot_fit("hedge")]
+
+    with_hedge = explanation("1..500", "{cycles}{locked_walk}layer hedge: width 9, speed 10")
+    expect with_hedge.wrong_order == misplaced("hedge", "path")
+    expect with_hedge.advice == [cannot_fit("hedge")]
   })
 }
 
@@ -666,14 +673,20 @@ test "no stretch takes a walk under 2 frames, or a speed to 0 or past a million"
   with_tool(() => {
     expect with_length("1", "walk: frames 3 ~ 1, steps 1, stride 1\nground: width 1").stderr
       == told(["no loop has 1 frame", "the nearest longer loop has 2 frames", cannot_fit("walk")])
-    expect advice_for(
+
+    too_slow = explanation(
       "2",
       "walk: frames 2, stride 1/2\nground: width 1\nlayer sky: width 5 ~ 1, speed 2 ~ 1",
-    ) == [misplaced("sky", "ground"), cannot_fit("sky")]
-    expect advice_for(
+    )
+    expect too_slow.wrong_order == misplaced("sky", "ground")
+    expect too_slow.advice == [cannot_fit("sky")]
+
+    too_fast = explanation(
       "2",
       "layer rail: width 5 ~ 1, speed 2 ~ 1\nwalk: frames 2, stride 1000000\nground: width 1",
-    ) == [misplaced("ground", "rail"), cannot_fit("ground")]
+    )
+    expect too_fast.wrong_order == misplaced("ground", "rail")
+    expect too_fast.advice == [cannot_fit("ground")]
   })
 }
 
@@ -720,37 +733,41 @@ test "the changes come in the scene's order and words" with scenarios {
   })
 }
 
-// Checks all that she's told against the models, and then follows the advice. It returns the lines
-// after the nearest loops.
+// Checks all that she's told against the models, and then follows the advice. It returns the
+// changes, or else the line that says that none would do.
 fn expect_advice(world: World, shortest: Int, longest: Int) -> List<Text> {
   length = "{shortest}..{longest}"
+  explained = explanation(length, world.written())
   span = if shortest == longest { "{shortest}" } else { "{shortest} to {longest}" }
-  var expected: List<Text> = ["no loop has {span} frames"]
-  if model.wrong_order(world) is some(line) { expected.push(line) }
-  if model.answers_between(world, 1, shortest - 1).last() is some(shorter) {
-    expected.push("the nearest shorter loop has {shorter.frames} frames")
-  }
+  expect explained.heading == "no loop has {span} frames"
+  expect explained.wrong_order == model.wrong_order(world)
+  expect explained.nearest == nearest_in_model(world, shortest, longest)
 
-  if model.shortest_length(world, 100 * longest, from: longest + 1) is some(longer) {
-    expected.push("the nearest longer loop has {longer} frames")
-  }
-
-  printed = with_length(length, world.written())
   best = bending.best_between(world, shortest, longest) else {
-    line = cannot_fit(bending.misfit(world, shortest, longest))
-    expect printed == CommandResult { exit_code: 1, stderr: told(expected + [line]) }
-    return [line]
+    expect explained.advice == [cannot_fit(bending.misfit(world, shortest, longest))]
+    return explained.advice
   }
 
-  expected.push("{best.frames} frames would do with these changes:")
-  changes =
-    printed.stderr.lines()[expected.size..].map(line => copy line.trim_prefix("cleanloop: "))
-  expect printed == CommandResult { exit_code: 1, stderr: told(expected + changes) }
+  expect explained.advice[0] == "{best.frames} frames would do with these changes:"
+  changes = explained.advice[1..]
   (stretched, price) = printout.follow_advice(world, changes)
   expect (world.written(), price) == (world.written(), best.price)
   expect with_length("{length} --no-sheet", stretched).stdout
     .contains("\nLoop 1: {best.frames} frames, ")
   changes
+}
+
+fn nearest_in_model(world: World, shortest: Int, longest: Int) -> List<Text> {
+  var nearest = List<Text>()
+  if model.answers_between(world, 1, shortest - 1).last() is some(shorter) {
+    nearest.push("shorter loop has {shorter.frames} frames")
+  }
+
+  if model.shortest_length(world, 100 * longest, from: longest + 1) is some(longer) {
+    nearest.push("longer loop has {longer} frames")
+  }
+
+  nearest
 }
 
 fn advice_on_random_scenes(seed: u64, scale: Scale, count: Int) -> List<List<Text>> {

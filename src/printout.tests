@@ -181,9 +181,8 @@ pub fn warning(name: Str) -> Text {
   "Warning: {name} moves half its width or more in a frame, so it may seem to stand still or go backward."
 }
 
-pub fn expect_csv_notes(world: World, answer: Answer, stderr: Str) {
-  expect stderr.lines().all(line => line.starts_with("cleanloop: "))
-  expect_notes(world, answer, stderr.lines().map(line => copy line.trim_prefix("cleanloop: ")), [])
+pub fn expect_csv_notes(world: World, answer: Answer, messages: [Text]) {
+  expect_notes(world, answer, messages, [])
 }
 
 // The offset is counted in `parts` of a pixel.
