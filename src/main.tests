@@ -1,12 +1,12 @@
-// These tests run the real main on a simulated machine.
+// These tests run the real main on a simulated machine, and so do those in command/.
 import random
 import server/scenarios { CommandResult, run_command, start_command, write_file }
 import ./bending
 import ./model
-import ./printout { warning }
+import ./printout
 import ./worlds { Scale, World }
 
-const tiny = """
+pub const tiny = """
   fps: 12
   walk: frames 6, stride 10
   ground path: width 21 ~ 1
@@ -14,11 +14,25 @@ const tiny = """
   cycle bird: frames 4 ~ 1
   """
 
-fn with_tool(commands: fn()) {
+const country_walk: Str = embed "../examples/country-walk.scene"
+
+// This loops every 96 frames.
+const locked_walk = "walk: frames 24, stride 120\nground path: width 960\n"
+
+// The only loop of this scene has this many frames.
+fn scene_lasting(frames: Int) -> Text {
+  "walk: frames {frames}, steps 1, stride 1\nground: width 1"
+}
+
+pub fn with_tool(commands: fn()) {
   scenarios.run(main, autostart: false, files: [("tiny", tiny)], commands)
 }
 
-fn told(messages: [Text]) -> Text { messages.map(message => "cleanloop: {message}\n").join("") }
+fn with_length(length: Str, scene: Str) -> CommandResult {
+  run_command("- --length {length}", input: scene)
+}
+
+pub fn told(messages: [Text]) -> Text { messages.map(message => "cleanloop: {message}\n").join("") }
 
 // The messages on standard error, which must have nothing else on it.
 fn messages_in(printed: CommandResult) -> List<Text> {
@@ -27,8 +41,15 @@ fn messages_in(printed: CommandResult) -> List<Text> {
   messages
 }
 
-fn refusal(exit_code: u8, message: Str) -> CommandResult {
+pub fn refusal(exit_code: u8, message: Str) -> CommandResult {
   CommandResult { exit_code, stderr: told([message]) }
+}
+
+fn sliding_feet(pick: Int, stride: Str) -> CommandResult {
+  refusal(
+    1,
+    "loop {pick} has a stride of {stride} px, so the feet would slide in whole pixels. Lock the stride at a whole number",
+  )
 }
 
 // `shortest` is the length of the loop that she should be told about, if there is one.
@@ -39,226 +60,6 @@ fn no_loop(limit: Str, reason: Str, shortest: Int?) -> CommandResult {
   }
 
   CommandResult { exit_code: 1, stderr: told(messages) }
-}
-
-test "the whole report for a small scene" with scenarios {
-  expected = """
-    Loop  Frames  Seconds  Steps  Artwork changes  Largest bend
-       1       6      0.5      2                2  bird length -25%
-       2      12        1      4                1  hills speed +16.67%
-
-    Loop 1: 6 frames, 0.5 s at 12 fps, 2 steps of 10 px
-
-    Layer  Width  Repeats  Px/frame
-    path      20        1     3 1/3  (one stride per step)
-    hills      7        1     1 1/6  (wanted 1)
-
-    Cycle  Frames  Repeats
-    walk        6        1
-    bird        3        2
-
-    Resize path from 21 to 20 px (-4.76%).
-    Retime bird from 4 to 3 frames (-25%).
-
-    """
-  positions = """
-
-    Position sheet: each cycle's frame, and how many pixels each layer has scrolled
-
-    frame  step  walk  bird    path  hills
-        1     1     1     1   0.000  0.000
-        2     1     2     2   3.333  1.167
-        3     1     3     3   6.667  2.333
-        4     2     4     1  10.000  3.500
-        5     2     5     2  13.333  4.667
-        6     2     6     3  16.667  5.833
-
-    Export frames 1 to 6. Frame 7 would be frame 1 again.
-
-    """
-  with_tool(() => {
-    expect run_command("tiny --loops 2") == CommandResult { stdout: expected + positions }
-    expect run_command("- --loops 2 --no-sheet", input: tiny) == CommandResult { stdout: expected }
-  })
-}
-
-test "the sheet alone, as CSV" with scenarios {
-  scene = "walk: frames 2, stride 1.5\nground =grass, wet: width 3"
-  header = `"frame","step","walk","'=grass, wet"`
-  with_tool(() => {
-    expect run_command("- --csv --loops 1", input: scene) == CommandResult {
-      stdout: "{header}\n1,1,1,0.000\n2,2,2,1.500\n",
-      stderr: told([warning("=grass, wet")]),
-    }
-
-    expect run_command("tiny --csv --pick 2").stdout.lines().size == 1 + 12
-    expect run_command("tiny --csv --no-sheet").exit_code == 2
-  })
-}
-
-test "a CSV sheet's artwork changes go to standard error" with scenarios {
-  with_tool(() => {
-    expect run_command("- --csv", input: "walk: frames 4, stride 20\nground path: width 42 ~ 2\n")
-      == CommandResult {
-        stdout: "frame,step,walk,path\n1,1,1,0.000\n2,1,2,10.000\n3,2,3,20.000\n4,2,4,30.000\n",
-        stderr: told(["Resize path from 42 to 40 px (-4.76%)."]),
-      }
-
-    // A name isn't quoted or cut short, as it might be in a log.
-    name = "Zoë's \"long\" path ".repeat(99).trim()
-    scene = "walk: frames 4, stride 20\nground {name}: width 42 ~ 2"
-    expect run_command("- --csv", input: scene).stderr
-      == told(["Resize {name} from 42 to 40 px (-4.76%)."])
-  })
-}
-
-test "those changes are the picked loop's" with scenarios {
-  scene = "walk: frames 4, stride 20\nground path: width 40\ncycle bird: frames 7 ~ 4..8\n"
-  positions = """
-    frame,step,walk,bird,path
-    1,1,1,1,0.000
-    2,1,2,2,10.000
-    3,2,3,3,20.000
-    4,2,4,4,30.000
-    5,3,1,5,0.000
-    6,3,2,6,10.000
-    7,4,3,7,20.000
-    8,4,4,8,30.000
-
-    """
-  with_tool(() => {
-    expect run_command("- --csv --pick 2", input: scene) == CommandResult {
-      stdout: positions,
-      stderr: told(["Retime bird from 7 to 8 frames (+14.29%)."]),
-    }
-  })
-}
-
-test "a layer that would seem to stand still gets a warning" with scenarios {
-  scene = """
-    walk: frames 4, stride 20
-    layer fence: width 16, speed 15.7 ~ 10%
-    ground path: width 40
-    """
-  expected = """
-    Loop  Frames  Seconds  Steps  Artwork changes  Largest bend
-       1       4     0.17      2                0  fence speed +1.91%
-       2      28     1.17     14                0  fence speed -1.73%
-       3      32     1.33     16                0  fence speed -1.27%
-
-    Loop 1: 4 frames, 0.17 s at 24 fps, 2 steps of 20 px
-
-    Layer  Width  Repeats  Px/frame
-    fence     16        4        16  (wanted 15.7)
-    path      40        1        10  (one stride per step)
-
-    Cycle  Frames  Repeats
-    walk        4        1
-
-    No artwork needs to change.
-    Warning: fence moves half its width or more in a frame, so it may seem to stand still or go backward.
-
-    Position sheet: each cycle's frame, and how many pixels each layer has scrolled
-
-    frame  step  walk   fence    path
-        1     1     1   0.000   0.000
-        2     1     2   0.000  10.000
-        3     2     3   0.000  20.000
-        4     2     4   0.000  30.000
-
-    Export frames 1 to 4. Frame 5 would be frame 1 again.
-
-    """
-  with_tool(() => {
-    expect run_command("-", input: scene) == CommandResult { stdout: expected }
-  })
-}
-
-test "warnings go by the resized width, count exactly half and include the ground" with scenarios {
-  scene = """
-    walk: frames 4, stride 20
-    layer fence: width 40 ~ 20..40, speed 15
-    ground path: width 21 ~ 1
-    """
-  expected = """
-    Loop  Frames  Seconds  Steps  Artwork changes  Largest bend
-       1       4     0.17      2                2  fence width -25%
-       2       8     0.33      4                1  path width -4.76%
-       3      12      0.5      6                2  fence width -10%
-
-    Loop 1: 4 frames, 0.17 s at 24 fps, 2 steps of 20 px
-
-    Layer  Width  Repeats  Px/frame
-    fence     30        2        15
-    path      20        2        10  (one stride per step)
-
-    Cycle  Frames  Repeats
-    walk        4        1
-
-    Resize fence from 40 to 30 px (-25%).
-    Resize path from 21 to 20 px (-4.76%).
-    Warning: fence moves half its width or more in a frame, so it may seem to stand still or go backward.
-    Warning: path moves half its width or more in a frame, so it may seem to stand still or go backward.
-
-    """
-  with_tool(() => {
-    expect run_command("- --no-sheet", input: scene) == CommandResult { stdout: expected }
-  })
-}
-
-test "a layer that moves just under half its width, or not at all, gets none" with scenarios {
-  scene = """
-    walk: frames 4, stride 20
-    layer fence: width 31, speed 15
-    ground path: width 40
-    layer sky: width 1, speed 0
-    """
-  expected = """
-    Loop  Frames  Seconds  Steps  Artwork changes  Largest bend
-       1     124     5.17     62                0  none
-
-    Loop 1: 124 frames, 5.17 s at 24 fps, 62 steps of 20 px
-
-    Layer  Width  Repeats  Px/frame
-    fence     31       60        15
-    path      40       31        10  (one stride per step)
-    sky        1        0         0
-
-    Cycle  Frames  Repeats
-    walk        4       31
-
-    No artwork needs to change.
-
-    """
-  with_tool(() => {
-    expect run_command("- --no-sheet", input: scene) == CommandResult { stdout: expected }
-  })
-}
-
-test "with CSV, warnings go to standard error, after the artwork changes" with scenarios {
-  with_tool(() => {
-    // The wanted speed is under half the width, but the solved one isn't.
-    scene =
-      "walk: frames 4, stride 20\nlayer fence: width 30, speed 14 ~ 1\nground path: width 40\n"
-    rows = "1,1,1,0.000,0.000\n2,1,2,15.000,10.000\n3,2,3,0.000,20.000\n4,2,4,15.000,30.000\n"
-    expect run_command("- --csv", input: scene) == CommandResult {
-      stdout: "frame,step,walk,fence,path\n{rows}",
-      stderr: told([warning("fence")]),
-    }
-
-    expect run_command("- --csv", input: scene.replace("width 40", "width 21 ~ 1")).stderr
-      == told(["Resize path from 21 to 20 px (-4.76%).", warning("fence"), warning("path")])
-  })
-}
-
-test "a layer that's been slowed or widened to under half gets no warning" with scenarios {
-  walk = "walk: frames 4, stride 20\nground: width 40\n"
-  with_tool(() => {
-    slowed = run_command("- --csv", input: "{walk}layer hedge: width 20, speed 10 ~ 5..10")
-    expect (slowed.exit_code, slowed.stderr) == (0, "")
-    expect run_command("- --csv", input: "{walk}layer hedge: width 17 ~ 17..36, speed 8.75").stderr
-      == told(["Resize hedge from 17 to 35 px (+105.88%)."])
-  })
 }
 
 // Runs the command on the scene, with some of its loops listed and one of them picked. It prints
@@ -303,30 +104,6 @@ test "every figure that's printed for a random scene is the model's" with scenar
   })
 }
 
-test "another loop can be picked" with scenarios {
-  with_tool(() => {
-    expect run_command("tiny --loops 1 --pick 2").stdout.contains("Loop 2: 12 frames")
-    expect run_command("tiny --pick 2 --max-frames 11")
-      == refusal(1, "there's no loop 2: the search found 1 loop within 11 frames")
-  })
-}
-
-test "changes to the walk are listed, and so is having none" with scenarios {
-  with_tool(() => {
-    bent = run_command("-", input: "walk: frames 5 ~ 1, stride 10 ~ 1\nground: width 21").stdout
-    expect bent.contains("Retime walk from 5 to 4 frames (-20%).\n")
-    expect bent.contains("Redraw the stride of walk from 10 to 10.5 px (+5%).\n")
-
-    slight =
-      run_command("-", input: "walk: frames 4, stride 50000\nground: width 100001 ~ 1").stdout
-    expect slight.contains("Resize ground from 100001 to 100000 px (under 0.01%).\n")
-
-    exact =
-      run_command("- --max-frames 99", input: "walk: frames 4, stride 10\nground: width 20").stdout
-    expect exact.contains("0  none\n") and exact.contains("No artwork needs to change.\n")
-  })
-}
-
 test "a scene with no loop exits with 1" with scenarios {
   with_tool(() => {
     expect run_command("tiny --max-frames 5") == no_loop("5 frames", "the walk alone is longer", 6)
@@ -345,11 +122,6 @@ test "she's told of a longer loop that needs no bend" with scenarios {
       ]),
     }
   })
-}
-
-// The only loop of this scene has this many frames.
-fn scene_lasting(frames: Int) -> Text {
-  "walk: frames {frames}, steps 1, stride 1\nground: width 1"
 }
 
 test "the search looks on to 100 times the limit, and never past a million" with scenarios {
@@ -410,40 +182,6 @@ test "the reason for having no loop is the model's, on random scenes" with scena
   })
 }
 
-const extreme_rates: List<Text> = [
-  "0.000001",
-  "1/1000000",
-  "999999 999998/999999",
-  "1000000",
-  "0.000002 ~ 0.000001..1000000",
-  "500000.000001 ~ 99.99%",
-  "500000 ~ 499999.999999",
-]
-
-// The search is proved not to overflow, but the report and the reason for having no loop aren't.
-test "the largest and smallest rates get a report or a reason" with scenarios {
-  width = each("1", "1000000")
-  walk = each("frames 2, steps 2", "frames 3 ~ 2..1000000, steps 1")
-  with_tool(() => {
-    for stride in extreme_rates {
-      for speed in extreme_rates {
-        ground = "walk: {walk}, stride {stride}\nground: width {width}\n"
-        layer = "layer other: width {width}, speed {speed}\n"
-        for scene in [ground + layer, layer + ground] {
-          printed = run_command("- --max-frames 6", input: scene)
-          if solver.shortest_loops(scene_file.parse(scene), 6, 1).size > 0 {
-            expect printed.exit_code == 0 and printed.stderr == ""
-            expect printed.stdout.ends_with("would be frame 1 again.\n")
-          } else {
-            expect printed.exit_code == 1 and printed.stdout == ""
-            expect printed.stderr.starts_with("cleanloop: no loop fits in 6 frames: ")
-          }
-        }
-      }
-    }
-  })
-}
-
 test "bad input exits with 2" with scenarios {
   with_tool(() => {
     expect run_command("missing") == refusal(2, "missing: no such file or folder")
@@ -463,11 +201,6 @@ test "a reader that goes away ends the tool with 141" with scenarios {
     expect process.wait_for_exit(1m) == 141
   })
 }
-
-const country_walk: Str = embed "../examples/country-walk.scene"
-
-// This loops every 96 frames.
-const locked_walk = "walk: frames 24, stride 120\nground path: width 960\n"
 
 test "--length lists only loops of those lengths" with scenarios {
   expected = """
@@ -572,10 +305,6 @@ test "a bad --length exits with 2" with scenarios {
       expect (printed.exit_code, printed.stdout) == (2, "") and printed.stderr.contains("--length")
     }
   })
-}
-
-fn with_length(length: Str, scene: Str) -> CommandResult {
-  run_command("- --length {length}", input: scene)
 }
 
 // What she's told when no loop has a length that she asked for, in the order that it's printed.
@@ -1051,13 +780,6 @@ test "--whole-pixels has no effect with --no-sheet" with scenarios {
   })
 }
 
-fn sliding_feet(pick: Int, stride: Str) -> CommandResult {
-  refusal(
-    1,
-    "loop {pick} has a stride of {stride} px, so the feet would slide in whole pixels. Lock the stride at a whole number",
-  )
-}
-
 test "a sheet in whole pixels is refused if the solved stride isn't whole" with scenarios {
   bent = """
     walk: frames 8, steps 2, stride 12 ~ 10%
@@ -1107,63 +829,6 @@ test "with --no-sheet, any stride is reported" with scenarios {
   with_tool(() => {
     expect run_command("- --whole-pixels --no-sheet", input: scene)
       == CommandResult { stdout: expected }
-  })
-}
-
-test "a nearer layer takes another speed, to spare her redrawing the walk" with scenarios {
-  scene = """
-    walk: frames 24, stride 120 ~ 5%
-    layer grass: width 640, speed 11 ~ 25%
-    ground path: width 1920 ~ 5%
-    layer trees: width 960 ~ 5%, speed 5 ~ 20%
-    """
-  expected = """
-    Loop  Frames  Seconds  Steps  Artwork changes  Largest bend
-       1     192        8     16                0  grass speed +21.21%
-
-    Loop 1: 192 frames, 8 s at 24 fps, 16 steps of 120 px
-
-    Layer  Width  Repeats  Px/frame
-    grass    640        4    13 1/3  (wanted 11)
-    path    1920        1        10  (one stride per step)
-    trees    960        1         5
-
-    Cycle  Frames  Repeats
-    walk       24        8
-
-    No artwork needs to change.
-
-    """
-  with_tool(() => {
-    expect run_command("- --loops 1 --no-sheet {each("", "--length 8s")}", input: scene)
-      == CommandResult { stdout: expected }
-  })
-}
-
-test "it's even resized for that" with scenarios {
-  scene = """
-    walk: frames 24, stride 120 ~ 5%
-    layer fence: width 240 ~ 5%, speed 10 ~ 10%
-    ground path: width 240 ~ 5%
-    """
-  expected = """
-    Loop  Frames  Seconds  Steps  Artwork changes  Largest bend
-       1      24        1      2                1  fence width +0.42%
-
-    Loop 1: 24 frames, 1 s at 24 fps, 2 steps of 120 px
-
-    Layer  Width  Repeats  Px/frame
-    fence    241        1   10 1/24  (wanted 10)
-    path     240        1        10  (one stride per step)
-
-    Cycle  Frames  Repeats
-    walk       24        1
-
-    Resize fence from 240 to 241 px (+0.42%).
-
-    """
-  with_tool(() => {
-    expect run_command("- --loops 1 --no-sheet", input: scene) == CommandResult { stdout: expected }
   })
 }
 
