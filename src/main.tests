@@ -14,10 +14,10 @@ pub const tiny = """
   cycle bird: frames 4 ~ 1
   """
 
-const country_walk: Str = embed "../examples/country-walk.scene"
+pub const country_walk: Str = embed "../examples/country-walk.scene"
 
 // This loops every 96 frames.
-const locked_walk = "walk: frames 24, stride 120\nground path: width 960\n"
+pub const locked_walk = "walk: frames 24, stride 120\nground path: width 960\n"
 
 // The only loop of this scene has this many frames.
 fn scene_lasting(frames: Int) -> Text {
@@ -35,7 +35,7 @@ fn with_length(length: Str, scene: Str) -> CommandResult {
 pub fn told(messages: [Text]) -> Text { messages.map(message => "cleanloop: {message}\n").join("") }
 
 // The messages on standard error, which must have nothing else on it.
-fn messages_in(printed: CommandResult) -> List<Text> {
+pub fn messages_in(printed: CommandResult) -> List<Text> {
   messages = printed.stderr.lines().map(line => copy line.trim_prefix("cleanloop: "))
   expect printed.stderr == told(messages)
   messages
@@ -45,7 +45,7 @@ pub fn refusal(exit_code: u8, message: Str) -> CommandResult {
   CommandResult { exit_code, stderr: told([message]) }
 }
 
-fn sliding_feet(pick: Int, stride: Str) -> CommandResult {
+pub fn sliding_feet(pick: Int, stride: Str) -> CommandResult {
   refusal(
     1,
     "loop {pick} has a stride of {stride} px, so the feet would slide in whole pixels. Lock the stride at a whole number",
@@ -60,48 +60,6 @@ fn no_loop(limit: Str, reason: Str, shortest: Int?) -> CommandResult {
   }
 
   CommandResult { exit_code: 1, stderr: told(messages) }
-}
-
-// Runs the command on the scene, with some of its loops listed and one of them picked. It prints
-// the sheet in thousandths, and then in whole pixels. It returns false if that has to be refused.
-fn expect_printout(world: World, loops: [model.Answer], search: Str, edit rng: random.Rng) -> Bool {
-  count = 1 + rng.below(4)
-  pick = 1 + rng.below(min(loops.size, 4))
-  listed = loops.first_items(max(count, pick))
-  for is_whole in [false, true] {
-    var options = "- {search} --loops {count} --pick {pick}"
-    if is_whole { options += " --whole-pixels" }
-    printed = run_command(options, input: world.written())
-    csv = run_command("{options} --csv", input: world.written())
-    if is_whole and printout.uneven_stride(world, loops[pick - 1]) is some(stride) {
-      expect printed == sliding_feet(pick, stride) and csv == printed
-      return false
-    }
-
-    expect (printed.exit_code, printed.stderr) == (0, "")
-    printout.expect_report(world, listed, pick, is_whole, printed.stdout)
-
-    expect csv.exit_code == 0
-    printout.expect_csv_notes(world, loops[pick - 1], messages_in(csv))
-    expect csv.stdout.replace(`"`, "").lines().map(line => copy line)
-      == printout.sheet_lines(world, loops[pick - 1], is_whole).map(line => line.replace(" ", ","))
-  }
-
-  true
-}
-
-test "every figure that's printed for a random scene is the model's" with scenarios {
-  set_time_limit(120s)
-  scale = each(Scale.all)
-  with_tool(() => {
-    var rng = random.new(3), checked = 0
-    while checked < 150 {
-      world = worlds.random_world(edit rng, scale)
-      loops = model.answers(world)
-      if loops.is_empty() { continue }
-      if expect_printout(world, loops, "--max-frames {world.longest}", edit rng) { checked += 1 }
-    }
-  })
 }
 
 test "a scene with no loop exits with 1" with scenarios {
@@ -199,111 +157,6 @@ test "a reader that goes away ends the tool with 141" with scenarios {
     process = start_command("tiny")
     process.close_output()
     expect process.wait_for_exit(1m) == 141
-  })
-}
-
-test "--length lists only loops of those lengths" with scenarios {
-  expected = """
-    Loop  Frames  Seconds  Steps  Artwork changes  Largest bend
-       1     504       21     42                3  hills speed +25%
-       2     576       24     48                2  hills speed +11.11%
-
-    Loop 1: 504 frames, 21 s at 24 fps, 42 steps of 120 px
-
-    Layer  Width  Repeats  Px/frame
-    fence    700       10    13 8/9  (wanted 14)
-    path    1008        5        10  (one stride per step)
-    trees    882        3      5.25  (wanted 5)
-    hills    630        2       2.5  (wanted 2)
-    sky     1920        0         0
-
-    Cycle  Frames  Repeats
-    walk       24       21
-    bird        9       56
-
-    Resize path from 1000 to 1008 px (+0.8%).
-    Resize trees from 900 to 882 px (-2%).
-    Resize hills from 640 to 630 px (-1.56%).
-
-    """
-  with_tool(() => {
-    expect run_command("- --length 20s..25s --no-sheet", input: country_walk)
-      == CommandResult { stdout: expected }
-  })
-}
-
-test "with --length a replay counts, and its shortest loop is named" with scenarios {
-  expected = """
-    Loop  Frames  Seconds  Steps  Artwork changes  Largest bend
-       1     192        8     16                0  none
-       2     288       12     24                0  none
-
-    Loop 1: 192 frames, 8 s at 24 fps, 16 steps of 120 px
-    This is a 96-frame loop played 2 times.
-
-    Layer  Width  Repeats  Px/frame
-    path     960        2        10  (one stride per step)
-
-    Cycle  Frames  Repeats
-    walk       24        8
-
-    No artwork needs to change.
-
-    """
-  with_tool(() => {
-    expect run_command("- --length 97..288 --no-sheet", input: locked_walk)
-      == CommandResult { stdout: expected }
-    expect run_command("- --length 384", input: locked_walk).stdout
-      .contains("px\nThis is a 96-frame loop played 4 times.\n\n")
-  })
-}
-
-test "a replay isn't named with CSV" with scenarios {
-  scene = "fps: 15\nwalk: frames 4, stride 20\nground path: width 42 ~ 2\n"
-  first = "1,1,1,0.000\n2,1,2,10.000\n3,2,3,20.000\n4,2,4,30.000\n"
-  second = "5,3,1,0.000\n6,3,2,10.000\n7,4,3,20.000\n8,4,4,30.000\n"
-  with_tool(() => {
-    expect run_command("- --length 0.5s --csv", input: scene) == CommandResult {
-      stdout: "frame,step,walk,path\n{first}{second}",
-      stderr: told(["Resize path from 42 to 40 px (-4.76%)."]),
-    }
-  })
-}
-
-test "every figure that's printed for --length is the model's" with scenarios {
-  set_time_limit(120s)
-  scale = each(Scale.all)
-  with_tool(() => {
-    var rng = random.new(5), checked = 0, replays = 0
-    while checked < 100 {
-      world = worlds.random_world(edit rng, scale)
-      shortest = 1 + rng.below(world.longest)
-      longest = shortest + rng.below(world.longest / 2)
-      loops = model.answers_between(world, shortest, longest)
-      if loops.is_empty() { continue }
-      if expect_printout(world, loops, "--length {shortest}..{longest}", edit rng) { checked += 1 }
-      if loops.all(answer => answer.period() < answer.frames) { replays += 1 }
-    }
-
-    expect replays >= 5
-  })
-}
-
-test "a pick past the last loop of those lengths gets no advice" with scenarios {
-  with_tool(() => {
-    expect run_command("- --length 97..288 --pick 3", input: locked_walk)
-      == refusal(1, "there's no loop 3: the search found 2 loops of 97 to 288 frames")
-  })
-}
-
-test "a bad --length exits with 2" with scenarios {
-  with_tool(() => {
-    expect run_command("- --length 1.01s..1.04s", input: locked_walk)
-      == refusal(2, "--length holds no whole number of frames")
-    for options in ["6..10s", "7.5", "0", "-5", "1000001", "96 --max-frames 1000000"] {
-      printed = run_command("- --length {options}", input: locked_walk)
-      expect (printed.exit_code, printed.stdout) == (2, "") and printed.stderr.contains("--length")
-    }
   })
 }
 
@@ -564,271 +417,6 @@ test "a change of speed beats another change of the same size, even in a longer 
       == ["48 frames would do with these changes:", "let bird frames go to 48 (-20%)"]
     expect advice_for("48..72", scene)
       == ["72 frames would do with these changes:", "let hills speed go to 1 1/3 (-33.33%)"]
-  })
-}
-
-test "--whole-pixels goes to the nearest pixel, and a half goes up" with scenarios {
-  scene = "walk: frames 8, stride 10\nground path: width 20"
-  whole = """
-    frame,step,walk,path
-    1,1,1,0
-    2,1,2,3
-    3,1,3,5
-    4,1,4,8
-    5,2,5,10
-    6,2,6,13
-    7,2,7,15
-    8,2,8,18
-
-    """
-  thousandths = """
-    frame,step,walk,path
-    1,1,1,0.000
-    2,1,2,2.500
-    3,1,3,5.000
-    4,1,4,7.500
-    5,2,5,10.000
-    6,2,6,12.500
-    7,2,7,15.000
-    8,2,8,17.500
-
-    """
-  with_tool(() => {
-    expect run_command("- --whole-pixels --csv", input: scene) == CommandResult { stdout: whole }
-    expect run_command("- --csv", input: scene) == CommandResult { stdout: thousandths }
-  })
-}
-
-test "a table in whole pixels has narrower columns, under the same report" with scenarios {
-  scene = """
-    walk: frames 6, stride 25
-    layer fence: width 160, speed 13 ~ 5%
-    ground path: width 100
-    layer up: width 45, speed 3.75
-    layer sky: width 1920, speed 0
-    cycle bird: frames 4
-    """
-  expected = """
-    Loop  Frames  Seconds  Steps  Artwork changes  Largest bend
-       1      12      0.5      4                0  fence speed +2.56%
-       2     240       10     80                0  fence speed -2.56%
-       3     252     10.5     84                0  fence speed -2.32%
-
-    Loop 1: 12 frames, 0.5 s at 24 fps, 4 steps of 25 px
-
-    Layer  Width  Repeats  Px/frame
-    fence    160        1    13 1/3  (wanted 13)
-    path     100        1     8 1/3  (one stride per step)
-    up        45        1      3.75
-    sky     1920        0         0
-
-    Cycle  Frames  Repeats
-    walk        6        2
-    bird        4        3
-
-    No artwork needs to change.
-
-    Position sheet: each cycle's frame, and how many pixels each layer has scrolled
-
-    frame  step  walk  bird  fence  path  up   sky
-        1     1     1     1      0     0   0     0
-        2     1     2     2     13     8   4     0
-        3     1     3     3     27    17   8     0
-        4     2     4     4     40    25  11     0
-        5     2     5     1     53    33  15     0
-        6     2     6     2     67    42  19     0
-        7     3     1     3     80    50  23     0
-        8     3     2     4     93    58  26     0
-        9     3     3     1    107    67  30     0
-       10     4     4     2    120    75  34     0
-       11     4     5     3    133    83  38     0
-       12     4     6     4    147    92  41     0
-
-    Export frames 1 to 12. Frame 13 would be frame 1 again.
-
-    """
-  with_tool(() => {
-    expect run_command("- --whole-pixels", input: scene) == CommandResult { stdout: expected }
-  })
-}
-
-test "a position that rounds to the layer's width is shown as 0" with scenarios {
-  scene = """
-    walk: frames 8, stride 15
-    ground path: width 30
-    layer hills: width 6, speed 1 7/8
-    """
-  expected = """
-    frame,step,walk,path,hills
-    1,1,1,0,0
-    2,1,2,4,2
-    3,1,3,8,4
-    4,1,4,11,0
-    5,2,5,15,2
-    6,2,6,19,3
-    7,2,7,23,5
-    8,2,8,26,1
-    9,3,1,0,3
-    10,3,2,4,5
-    11,3,3,8,1
-    12,3,4,11,3
-    13,4,5,15,5
-    14,4,6,19,0
-    15,4,7,23,2
-    16,4,8,26,4
-
-    """
-  with_tool(() => {
-    expect run_command("- --whole-pixels --csv", input: scene) == CommandResult { stdout: expected }
-  })
-}
-
-test "with --length, whole pixels wrap at the resized width, which she's told of" with scenarios {
-  scene = """
-    fps: 12
-    walk: frames 6, stride 10
-    ground path: width 21 ~ 1
-    """
-  expected = """
-    frame,step,walk,path
-    1,1,1,0
-    2,1,2,3
-    3,1,3,7
-    4,2,4,10
-    5,2,5,13
-    6,2,6,17
-    7,3,1,0
-    8,3,2,3
-    9,3,3,7
-    10,4,4,10
-    11,4,5,13
-    12,4,6,17
-
-    """
-  with_tool(() => {
-    expect run_command("- --whole-pixels --length 1s --csv", input: scene) == CommandResult {
-      stdout: expected,
-      stderr: told(["Resize path from 21 to 20 px (-4.76%)."]),
-    }
-  })
-}
-
-test "the sheet in whole pixels is the picked loop's" with scenarios {
-  scene = """
-    walk: frames 4, stride 15
-    ground path: width 30
-    layer trees: width 13, speed 3 ~ 2..3.5
-    """
-  expected = """
-    frame,step,walk,path,trees
-    1,1,1,0,0
-    2,1,2,8,3
-    3,2,3,15,6
-    4,2,4,23,8
-    5,3,1,0,11
-    6,3,2,8,1
-    7,4,3,15,4
-    8,4,4,23,7
-    9,5,1,0,9
-    10,5,2,8,12
-    11,6,3,15,2
-    12,6,4,23,5
-    13,7,1,0,7
-    14,7,2,8,10
-    15,8,3,15,0
-    16,8,4,23,3
-    17,9,1,0,6
-    18,9,2,8,8
-    19,10,3,15,11
-    20,10,4,23,1
-    21,11,1,0,4
-    22,11,2,8,7
-    23,12,3,15,9
-    24,12,4,23,12
-    25,13,1,0,2
-    26,13,2,8,5
-    27,14,3,15,7
-    28,14,4,23,10
-
-    """
-  with_tool(() => {
-    expect run_command("- --whole-pixels --pick 2 --csv", input: scene)
-      == CommandResult { stdout: expected }
-  })
-}
-
-test "--whole-pixels has no effect with --no-sheet" with scenarios {
-  scene = "walk: frames 8, stride 10\nground path: width 20"
-  expected = """
-    Loop  Frames  Seconds  Steps  Artwork changes  Largest bend
-       1       8     0.33      2                0  none
-
-    Loop 1: 8 frames, 0.33 s at 24 fps, 2 steps of 10 px
-
-    Layer  Width  Repeats  Px/frame
-    path      20        1       2.5  (one stride per step)
-
-    Cycle  Frames  Repeats
-    walk        8        1
-
-    No artwork needs to change.
-
-    """
-  with_tool(() => {
-    expect run_command("- --whole-pixels --no-sheet", input: scene)
-      == CommandResult { stdout: expected }
-  })
-}
-
-test "a sheet in whole pixels is refused if the solved stride isn't whole" with scenarios {
-  bent = """
-    walk: frames 8, steps 2, stride 12 ~ 10%
-    ground floor: width 100
-    layer trees: width 160, speed 2 ~ 30%
-    layer hills: width 128 ~ 10%, speed 1 ~ 50%
-    """
-  options = "- --whole-pixels {each("", "--csv")}"
-  with_tool(() => {
-    expect run_command(options, input: bent) == sliding_feet(1, "12.5")
-    expect run_command(options, input: "walk: frames 4, stride 7.5\nground path: width 15\n")
-      == sliding_feet(1, "7.5")
-    expect run_command(
-      "{options} --length 1..24 --pick 2",
-      input: "walk: frames 4, stride 10/3\nground path: width 10 ~ 5\n",
-    ) == sliding_feet(2, "3 1/3")
-  })
-}
-
-test "it isn't refused if only the wanted stride is a fraction" with scenarios {
-  scene = "walk: frames 4, stride 7.5 ~ 1\nground path: width 16\n"
-  with_tool(() => {
-    expect run_command("- --whole-pixels --csv", input: scene) == CommandResult {
-      stdout: "frame,step,walk,path\n1,1,1,0\n2,1,2,4\n3,2,3,8\n4,2,4,12\n",
-      stderr: told(["Redraw the stride of walk from 7.5 to 8 px (+6.67%)."]),
-    }
-  })
-}
-
-test "with --no-sheet, any stride is reported" with scenarios {
-  scene = "walk: frames 4, stride 7.5\nground path: width 15\n"
-  expected = """
-    Loop  Frames  Seconds  Steps  Artwork changes  Largest bend
-       1       4     0.17      2                0  none
-
-    Loop 1: 4 frames, 0.17 s at 24 fps, 2 steps of 7.5 px
-
-    Layer  Width  Repeats  Px/frame
-    path      15        1      3.75  (one stride per step)
-
-    Cycle  Frames  Repeats
-    walk        4        1
-
-    No artwork needs to change.
-
-    """
-  with_tool(() => {
-    expect run_command("- --whole-pixels --no-sheet", input: scene)
-      == CommandResult { stdout: expected }
   })
 }
 
