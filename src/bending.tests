@@ -1,5 +1,5 @@
-// A slow model of the advice, written from the ticket's words. It tries every width at every
-// distance, and shares no code with the program.
+// A slow model of the advice for --length, which ranks changes as README.md says. It tries every
+// width at every distance, and shares no code with the program.
 import ./worlds { Choice, World, unit }
 
 // A change's size.

@@ -39,7 +39,7 @@ test "the limits are on the frames, and not on the seconds" {
   expect ends("9000000000000s", each("1000000", "0.000001")) fails :out_of_range
 }
 
-test "any other form is refused" {
+test "a length that isn't frames, seconds or a range of one of them is refused" {
   expect ends(each("6..10s", "6s..240")) fails :mixed_units
   for text in ["", "s", "7.5", "8.0", "+8", "-8", " 8", "8 s", "8S", "8ss", "8f", "1,000", "1e2"] {
     expect ends(text) fails :bad_form

@@ -208,11 +208,16 @@ test "the solver finds the same loops as trying everything" {
   expect_variety(shortest)
 }
 
-test "it also does for long loops" {
+test "the solver finds the same long loops as trying everything" {
   shortest = compare(2, :large, 1_000)
   expect 250 < shortest.size < 750
   expect shortest.count(answer => answer.frames > 100) > 100
   expect_variety(shortest)
 }
 
-test "it also does for fresh scenes" (seed: u64, scale: Scale) { _ = compare(seed, scale, 5) }
+test "the solver finds the same loops as trying everything, on freshly drawn scenes" (
+  seed: u64,
+  scale: Scale,
+) {
+  _ = compare(seed, scale, 5)
+}

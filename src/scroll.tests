@@ -16,7 +16,7 @@ test "the slowest scroll may need another width" {
   expect slowest(leeway.read_whole("100"), 301) == Scroll { width: 100, repeats: 4 }
 }
 
-test "so may the fastest" {
+test "the fastest scroll may need another width" {
   expect fastest(leeway.read_whole("100 ~ 5"), 290) == Scroll { width: 96, repeats: 3 }
   expect fastest(leeway.read_whole("100"), 299) == Scroll { width: 100, repeats: 2 }
   expect fastest(leeway.read_whole("100 ~ 5"), 94).repeats == 0

@@ -103,7 +103,8 @@ test "she's told of the nearest loops on either side, counting replays" with sce
   })
 }
 
-test "that looks on to 100 times her longest length, and never past a million" with scenarios {
+test "a longer loop is sought up to 100 times her longest length, and never past a million"
+    with scenarios {
   with_tool(() => {
     expect explanation("2..3", scene_lasting(300)).nearest == ["longer loop has 300 frames"]
     expect explanation("2..3", scene_lasting(301)).nearest == []
@@ -268,11 +269,12 @@ test "the advice is as good as the model's, and following it finds a loop" with 
   })
 }
 
-test "it also is for fresh scenes" (seed: u64) with scenarios {
+test "the advice for freshly drawn scenes is as good as the model's" (seed: u64) with scenarios {
   with_tool(() => { _ = advice_on_random_scenes(seed, :small, 3) })
 }
 
-test "and for deep scenes, whose changes often tie" with scenarios {
+test "the advice for deep scenes, whose changes often tie, is as good as the model's"
+    with scenarios {
   set_time_limit(120s)
   with_tool(() => {
     var rng = random.new(7), counts = List<Int>()

@@ -33,7 +33,7 @@ test "a CSV sheet's artwork changes go to standard error" with scenarios {
   })
 }
 
-test "those changes are the picked loop's" with scenarios {
+test "a CSV sheet's artwork changes are the picked loop's" with scenarios {
   scene = "walk: frames 4, stride 20\nground path: width 40\ncycle bird: frames 7 ~ 4..8\n"
   positions = """
     frame,step,walk,bird,path

@@ -109,7 +109,7 @@ test "a nearer layer takes another speed, to spare her redrawing the walk" with 
   })
 }
 
-test "it's even resized for that" with scenarios {
+test "a nearer layer is resized, to spare her redrawing the walk" with scenarios {
   scene = """
     walk: frames 24, stride 120 ~ 5%
     layer fence: width 240 ~ 5%, speed 10 ~ 10%

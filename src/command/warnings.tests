@@ -74,7 +74,7 @@ test "warnings go by the resized width, count exactly half and include the groun
   })
 }
 
-test "a layer that moves just under half its width, or not at all, gets none" with scenarios {
+test "a layer that moves just under half its width, or not at all, gets no warning" with scenarios {
   scene = """
     walk: frames 4, stride 20
     layer fence: width 31, speed 15

@@ -234,7 +234,7 @@ test "a sheet in whole pixels is refused if the solved stride isn't whole" with 
   })
 }
 
-test "it isn't refused if only the wanted stride is a fraction" with scenarios {
+test "a sheet in whole pixels is printed if only the wanted stride is a fraction" with scenarios {
   scene = "walk: frames 4, stride 7.5 ~ 1\nground path: width 16\n"
   with_tool(() => {
     expect run_command("- --whole-pixels --csv", input: scene) == CommandResult {
@@ -244,7 +244,7 @@ test "it isn't refused if only the wanted stride is a fraction" with scenarios {
   })
 }
 
-test "with --no-sheet, any stride is reported" with scenarios {
+test "with --whole-pixels and --no-sheet, any stride is reported" with scenarios {
   scene = "walk: frames 4, stride 7.5\nground path: width 15\n"
   expected = """
     Loop  Frames  Seconds  Steps  Artwork changes  Largest bend
