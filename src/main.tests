@@ -15,6 +15,14 @@ pub const country_walk: Str = embed "../examples/country-walk.scene"
 // This loops every 96 frames.
 pub const locked_walk = "walk: frames 24, stride 120\nground path: width 960\n"
 
+// The flag fits a loop of 48 frames, but the bird has to wait for 336.
+pub const flag_and_bird = """
+  walk: frames 24, stride 120
+  ground path: width 480
+  cycle flag: frames 8
+  cycle bird: frames 7
+  """
+
 // The only loop of this scene has this many frames.
 pub fn scene_lasting(frames: Int) -> Text {
   "walk: frames {frames}, steps 1, stride 1\nground: width 1"

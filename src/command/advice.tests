@@ -3,7 +3,8 @@ import random
 import server/scenarios { CommandResult }
 import ../bending
 import ../main {
-  country_walk, locked_walk, messages_in, scene_lasting, told, with_length, with_tool,
+  country_walk, flag_and_bird, locked_walk, messages_in, scene_lasting, told, with_length,
+  with_tool,
 }
 import ../model
 import ../printout
@@ -157,6 +158,7 @@ test "she's told when no bending would help" with scenarios {
 test "the part that's named is the first that can't join those before it" with scenarios {
   with_tool(() => {
     expect advice_for("24..95", locked_walk) == [cannot_fit("path")]
+    expect advice_for("1..100", flag_and_bird) == [cannot_fit("bird")]
 
     // The bird fits 288 frames and the flag 480, but no length does for both.
     cycles = "cycle bird: frames 9\ncycle flag: frames 5\n"
@@ -215,6 +217,17 @@ test "the advice spares the walk, even where a new stride would be the smaller c
   with_tool(() => {
     expect advice_for("8s", "walk: frames 24, stride 180 ~ 3%\nground road: width 1920 ~ 5%\n")
       == ["192 frames would do with these changes:", "let road width go to 1483 (-22.76%)"]
+  })
+}
+
+test "the advice retimes the walk if no other change would do" with scenarios {
+  scene = "walk: frames 24 ~ 2, stride 120\nground path: width 240\ncycle bird: frames 9 ~ 1\n"
+  with_tool(() => {
+    expect advice_for("28", scene) == [
+      "28 frames would do with these changes:",
+      "let walk frames go to 28 (+16.67%)",
+      "let bird frames go to 7 (-22.22%)",
+    ]
   })
 }
 

@@ -74,6 +74,8 @@ test "a pick past the last loop of those lengths gets no advice" with scenarios 
   with_tool(() => {
     expect run_command("- --length 97..288 --pick 3", input: locked_walk)
       == refusal(1, "there's no loop 3: the search found 2 loops of 97 to 288 frames")
+    expect run_command("- --length 1000..1300 --pick 4", input: locked_walk)
+      == refusal(1, "there's no loop 4: the search found 3 loops of 1000 to 1300 frames")
   })
 }
 

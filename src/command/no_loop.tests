@@ -1,7 +1,7 @@
 // What she's told when no loop fits in --max-frames.
 import random
 import server/scenarios { CommandResult, run_command }
-import ../main { scene_lasting, told, with_tool }
+import ../main { flag_and_bird, locked_walk, scene_lasting, told, with_tool }
 import ../model
 import ../worlds { Scale, World }
 
@@ -25,6 +25,26 @@ fn expect_least_limit(world: World, frames: Int) {
 test "a scene with no loop exits with 1" with scenarios {
   with_tool(() => {
     expect run_command("tiny --max-frames 5") == no_loop("5 frames", "the walk alone is longer", 6)
+  })
+}
+
+test "a cycle that can't join in is named, after the parts that fit" with scenarios {
+  with_tool(() => {
+    expect run_command("- --max-frames 100", input: flag_and_bird) == no_loop(
+      "100 frames",
+      "48 frames would do for the walk and path and flag, but bird can't join in. Let a value bend further",
+      336,
+    )
+  })
+}
+
+test "layers that are out of order have no loop in the default limit" with scenarios {
+  with_tool(() => {
+    expect run_command("-", input: "{locked_walk}layer hedge: width 240, speed 11 ~ 1") == no_loop(
+      "1,000,000 frames",
+      "hedge is listed behind path, but can't be slower than it",
+      none,
+    )
   })
 }
 

@@ -1,6 +1,6 @@
 // The list of loops, and the report on the one that's picked.
 import server/scenarios { CommandResult, run_command }
-import ../main { refusal, tiny, with_tool }
+import ../main { locked_walk, refusal, tiny, with_tool }
 import ../scene_file
 import ../solver
 
@@ -60,6 +60,8 @@ test "another loop can be picked" with scenarios {
     expect run_command("tiny --loops 1 --pick 2").stdout.contains("Loop 2: 12 frames")
     expect run_command("tiny --pick 2 --max-frames 11")
       == refusal(1, "there's no loop 2: the search found 1 loop within 11 frames")
+    expect run_command("- --pick 2", input: locked_walk)
+      == refusal(1, "there's no loop 2: the search found 1 loop within 1,000,000 frames")
   })
 }
 
@@ -76,6 +78,38 @@ test "changes to the walk are listed, and so is having none" with scenarios {
     exact =
       run_command("- --max-frames 99", input: "walk: frames 4, stride 10\nground: width 20").stdout
     expect exact.contains("0  none\n") and exact.contains("No artwork needs to change.\n")
+  })
+}
+
+test "each kind of artwork change has its sentence, in the scene's order" with scenarios {
+  scene = """
+    walk: frames 9 ~ 1, stride 10 ~ 1
+    ground path: width 21
+    layer hills: width 13 ~ 1, speed 1.5
+    cycle bird: frames 5 ~ 1
+    """
+  expected = """
+    Loop  Frames  Seconds  Steps  Artwork changes  Largest bend
+       1       8     0.33      2                4  bird length -20%
+
+    Loop 1: 8 frames, 0.33 s at 24 fps, 2 steps of 10.5 px
+
+    Layer  Width  Repeats  Px/frame
+    path      21        1     2.625  (one stride per step)
+    hills     12        1       1.5
+
+    Cycle  Frames  Repeats
+    walk        8        1
+    bird        4        2
+
+    Retime walk from 9 to 8 frames (-11.11%).
+    Redraw the stride of walk from 10 to 10.5 px (+5%).
+    Resize hills from 13 to 12 px (-7.69%).
+    Retime bird from 5 to 4 frames (-20%).
+
+    """
+  with_tool(() => {
+    expect run_command("- --loops 1 --no-sheet", input: scene) == CommandResult { stdout: expected }
   })
 }
 
