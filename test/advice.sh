@@ -2,16 +2,7 @@
 # When no loop has the length that she asked for, the built program, $PROGRAM, has to find the best
 # changes in seconds, even if every layer needs one.
 set -eu
-
-# Reads a scene, and expects `--length $1` to be turned down in time with the text in $2.
-expect_advice() {
-  code=0
-  timeout 20 "$PROGRAM" - --length "$1" 2> err || code=$?
-  if [ "$code" != 1 ] || ! grep -qF -- "$2" err; then
-    echo "expected '$2' within 20 s, but got exit code $code: $(cat err)"
-    exit 1
-  fi
-}
+. "$(dirname "$0")/helpers.sh"
 
 # Prints a scene of ten layers up to 4,000 wide. $1 follows each width and $2 each speed, and the
 # other arguments are the speeds.
@@ -35,21 +26,23 @@ for speeds in "$in_order" "$reversed" "$shuffled"; do
   for width_bend in '~ 1' '~ 5%' '~ 25%'; do
     for speed_bend in '~ 0.01%' '~ 10%'; do
       ten_layers "$width_bend" "$speed_bend" $speeds |
-        expect_advice 5s..60s 'frames would do with these changes:'
+        expect_refusal 20 '--length 5s..60s' 'frames would do with these changes:'
     done
   done
 done
 
-ten_layers '~ 5%' '' $reversed | expect_advice 5s..60s "at3726 can't fit however far"
+ten_layers '~ 5%' '' $reversed |
+  expect_refusal 20 '--length 5s..60s' "at3726 can't fit however far"
 
 # Every length there is, and the largest numbers.
-ten_layers '~ 5%' '~ 10%' $shuffled | expect_advice 1000000 '1000000 frames would do'
-expect_advice 1..1000000 'let hills speed go to' <<END
+ten_layers '~ 5%' '~ 10%' $shuffled |
+  expect_refusal 20 '--length 1000000' '1000000 frames would do'
+expect_refusal 20 '--length 1..1000000' 'let hills speed go to' <<END
 walk: frames 24 ~ 4, stride 120 ~ 1%
 ground path: width 1921 ~ 1
 layer hills: width 3840 ~ 20%, speed 30 ~ 10%
 END
-expect_advice 1000000 'let near speed go to 1.999964 (+99998100%)' <<END
+expect_refusal 20 '--length 1000000' 'let near speed go to 1.999964 (+99998100%)' <<END
 walk: frames 1000000 ~ 999998..1000000, steps 1, stride 999999.999999 ~ 0.000001
 layer near: width 999983 ~ 1, speed 0.000002 ~ 0.000001
 ground: width 999999 ~ 1

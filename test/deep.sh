@@ -2,22 +2,7 @@
 # The built program, $PROGRAM, has to advise on a deep scene in seconds, and mustn't keep her
 # waiting in silence when it can't.
 set -eu
-
-# Reads a scene, and expects `--length $1` to be turned down in time, with each of the other
-# arguments in what she's told.
-expect_advice() {
-  length=$1
-  shift
-  cat > scene
-  code=0
-  timeout 10 "$PROGRAM" scene --length "$length" 2> err || code=$?
-  for text in "$@"; do
-    if [ "$code" != 1 ] || ! grep -qF -- "$text" err; then
-      echo "expected '$text' within 10 s, but got exit code $code: $(cat err scene)"
-      exit 1
-    fi
-  done
-}
+. "$(dirname "$0")/helpers.sh"
 
 # Prints a layer of width $1 for each number that it reads. $2 follows that number in the speed.
 layers() {
@@ -36,15 +21,18 @@ at_60_fps() {
   echo 'walk: frames 24 ~ 4, stride 120 ~ 5%'
   echo 'ground path: width 3840 ~ 5%'
   seq 24 -1 1 | layers '3840 ~ 5%' '/10 ~ 1%'
-} | expect_advice 5s..60s '1440 frames would do' 'let l1 speed go to 2 8/15 (+2433.33%)'
+} | expect_refusal 10 '--length 5s..60s' \
+  '1440 frames would do' 'let l1 speed go to 2 8/15 (+2433.33%)'
 
 {
   echo 'walk: frames 24 ~ 4, stride 360 ~ 5%'
   seq 19 -1 1 | layers '1920 ~ 1%' ' ~ 1%'
   echo 'ground path: width 1920 ~ 1%'
-} | expect_advice 5s..60s 'path is listed behind l1,' '1428 frames would do with these changes:'
+} | expect_refusal 10 '--length 5s..60s' \
+  'path is listed behind l1,' '1428 frames would do with these changes:'
 
-at_60_fps 0.1 0.25 0.5 1 2 4 8 15 25 | expect_advice 5s..600s '33500 frames would do'
+at_60_fps 0.1 0.25 0.5 1 2 4 8 15 25 |
+  expect_refusal 10 '--length 5s..600s' '33500 frames would do'
 
 # Thirty layers, with each mix of these orders, widths and speeds, and the ground first or last.
 # The sky is too slow for any of them to have a loop.
@@ -59,8 +47,8 @@ for numbers in "$in_order" "$reversed" "$shuffled" "$close_together"; do
       echo "$numbers" | layers "$width" "$speed" > strips
       echo "layer sky: width $width, speed 0.05 ~ 10%" >> strips
       printf '%s\n' "$walk" "ground path: width $width" > ground
-      cat ground strips | expect_advice 5s..60s 'frames would do'
-      cat strips ground | expect_advice 5s..60s 'frames would do'
+      cat ground strips | expect_refusal 10 '--length 5s..60s' 'frames would do'
+      cat strips ground | expect_refusal 10 '--length 5s..60s' 'frames would do'
     done
   done
 done

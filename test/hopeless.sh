@@ -2,6 +2,7 @@
 # A scene that has no loop makes the built program, $PROGRAM, try every length. That has to take
 # seconds even if the scene is deep, so each length has to be ruled out cheaply.
 set -eu
+. "$(dirname "$0")/helpers.sh"
 
 # Prints a walk, a ground and 30 layers whose widths bend a long way. $1 follows each speed.
 deep_scene() {
@@ -12,51 +13,38 @@ deep_scene() {
   done
 }
 
-# Reads a scene, and expects it to be turned down in time, for the reason in $1. Any other arguments
-# are options.
-expect_reason() {
-  reason=$1
-  shift
-  code=0
-  timeout 20 "$PROGRAM" - "$@" 2> err || code=$?
-  if [ "$code" != 1 ] || ! grep -qF -- "$reason" err; then
-    echo "expected '$reason' within 20 s, but got exit code $code: $(cat err)"
-    exit 1
-  fi
-}
-
 # Each kind of obstacle, in front of the deep scene or behind it, with speeds that bend or don't.
 for bend in '~ 10%' ''; do
   { echo 'layer fence: width 700, speed 1.4 ~ 10%'; deep_scene "$bend"; } |
-    expect_reason 'path is listed behind fence'
+    expect_refusal 20 '' 'path is listed behind fence'
   { deep_scene "$bend"; echo 'layer clouds: width 700, speed 3 ~ 10%'; } |
-    expect_reason 'clouds is listed behind strip30'
+    expect_refusal 20 '' 'clouds is listed behind strip30'
   { echo 'layer fence: width 100003, speed 250.01'; deep_scene "$bend"; } |
-    expect_reason "but fence can't join in"
+    expect_refusal 20 '' "but fence can't join in"
   { deep_scene "$bend"; echo 'layer clouds: width 100003, speed 0.01'; } |
-    expect_reason "but clouds can't join in"
+    expect_refusal 20 '' "but clouds can't join in"
   { deep_scene "$bend"; echo 'layer panorama: width 900000 ~ 5%, speed 1/2'; } |
-    expect_reason "but panorama can't join in"
+    expect_refusal 20 '' "but panorama can't join in"
   { deep_scene "$bend"; echo 'cycle tide: frames 999983'; } |
-    expect_reason "but tide can't join in"
+    expect_refusal 20 '' "but tide can't join in"
 
   # The ground fits behind the fence or in front of the hedge, but no timing does for both.
   {
     echo 'layer fence: width 1 ~ 1..9, speed 90'
     deep_scene "$bend" | sed '2a\
 layer hedge: width 1 ~ 1..9, speed 85'
-  } | expect_reason "but hedge can't join in"
+  } | expect_refusal 20 '' "but hedge can't join in"
 
   # The first layer makes the loop long, so each part that's added takes a long search.
   {
     echo 'layer fence: width 3841, speed 250.01'
     deep_scene "$bend"
     echo 'layer clouds: width 1921, speed 0.1'
-  } | expect_reason "but clouds can't join in"
+  } | expect_refusal 20 '' "but clouds can't join in"
 done
 
 # Looking on past a limit of 10,000 tries all million lengths too.
 { deep_scene '~ 10%'; echo 'cycle tide: frames 999983'; } |
-  expect_reason "but tide can't join in" --max-frames 10000
+  expect_refusal 20 '--max-frames 10000' "but tide can't join in"
 { deep_scene '~ 10%'; echo 'cycle tide: frames 1000000'; } |
-  expect_reason 'so --max-frames 1000000 would find it' --max-frames 10000
+  expect_refusal 20 '--max-frames 10000' 'so --max-frames 1000000 would find it'
