@@ -8,7 +8,7 @@ import ./numbers { Fraction, Whole, max_number }
 import ./obstacle
 import ./plan { Plan }
 import ./report
-import ./rules { is_workable }
+import ./rules { has_no_loop_between, is_workable }
 import ./scene { Scene }
 import ./scene_file
 import ./sheet
@@ -39,25 +39,46 @@ data Options {
 
 Options is cli.Cli { scene as "SCENE", length as "--length LENGTH" }
 
-// The text is the message for the user. `shortest` is the length of a loop past her limit.
-type Failure =
-  | no_loop(Text)
-  | limit_too_low(Text, shortest: Whole)
-  | no_such_length  // She has been told why.
-  | sliding_feet(Text)
-  | bad_input(Text)
-  | lost_output(Text)
+fn Options.precision(self) -> sheet.Precision {
+  if @whole_pixels { :whole_pixels } else { :thousandths }
+}
+
+// A failure is told where it's found, since it may take several lines, and the last can be slow to
+// come. So all that's left for `main` is the exit code.
+table Failure  | exit_code: u8 {
+  no_loop      | 1
+  no_such_pick | 1
+  sliding_feet | 1
+  bad_input    | 2
+  lost_output  | 3
+}
+
+fn main() -> u8 {
+  options = cli.read<Options>("cleanloop") catch e { return cli.report(e) }
+  run(options) catch failure { return failure.exit_code }
+  0
+}
+
+fn run(options: Options) {
+  // A CSV sheet is never printed until the notes for that same loop have been.
+  claim before sheet.write_csv(scene, plan, _, _) { tell_notes_or_fail(scene, plan) returned _ }
+
+  scene = read_scene(options.scene)
+  asked = asked_lengths(options, scene.fps)
+  plans = loops_to_list(scene, asked, options)
+  picked = picked_loop(plans, asked, options)
+  refuse_sliding_feet(scene, picked, options)
+  print_loops(scene, asked, plans, picked, options)
+}
 
 fn read_scene(file: cli.FileOrDash) -> Scene {
   bytes = (io.reader_or_stdin(file.path()).read_all()) catch e {
-    fail Failure.bad_input("{e.unquoted()}")
+    give_up(:bad_input, "{e.unquoted()}")
   }
 
-  text = bytes.utf8() else fail Failure.bad_input("the scene isn't UTF-8 text")
+  text = bytes.utf8() else give_up(:bad_input, "the scene isn't UTF-8 text")
   scene_file.parse(text) catch e {
-    fail Failure.bad_input(
-      if e.line is some(line) { "line {line}: {e.message}" } else { e.message }
-    )
+    give_up(:bad_input, if e.line is some(line) { "line {line}: {e.message}" } else { e.message })
   }
 }
 
@@ -66,125 +87,102 @@ fn asked_lengths(options: Options, fps: Fraction) -> Lengths {
 
   text = options.length
     else return Lengths { shortest: 1, longest: options.max_frames else max_number }
-  lengths.read(text, fps) catch problem { fail Failure.bad_input("--length {problem.message}") }
+  lengths.read(text, fps) catch problem { give_up(:bad_input, "--length {problem.message}") }
 }
 
-// Returns the loops to list, or fails with what she should be told instead.
-fn shortest_loops(scene: Scene, max_frames: Whole, count: Whole) -> List<Plan> {
-  plans = solver.shortest_loops(scene, max_frames, count)
-  if plans.is_empty() {
-    limit = max_frames.with_noun("frame")
-    message = "no loop fits in {limit}: {obstacle.explain(scene, max_frames)}"
-    shortest = solver.shortest_past(scene, max_frames) else fail Failure.no_loop(message)
-    fail Failure.limit_too_low(message, shortest)
-  }
-
-  plans
-}
-
-// The same, for --length.
-fn loops_lasting(scene: Scene, asked: Lengths, count: Whole) -> List<Plan> {
-  plans = solver.loops_lasting(scene, asked, count)
-  if plans.is_empty() {
-    advice.explain(scene, asked, message => tell(message))
-    fail Failure.no_such_length
-  }
-
-  plans
-}
-
-fn run(options: Options) {
-  // A CSV sheet is never printed until the notes for that same loop have been.
-  claim before sheet.write_csv(scene, plan, _, _) { tell_notes(scene, plan) returned _ }
-
-  scene = read_scene(options.scene)
-  asked = asked_lengths(options, scene.fps)
+// Returns at least one loop, or else tells her why there's none, and fails.
+fn loops_to_list(scene: Scene, asked: Lengths, options: Options) -> List<Plan> {
   count = max(options.loops, options.pick)
-  (plans, scope) = if options.length is none {
-    (shortest_loops(scene, asked.longest, count), "within {asked.longest.with_noun("frame")}")
+  if options.length is none {
+    plans = solver.shortest_loops(scene, asked.longest, count)
+    if not plans.is_empty() { return plans }
+    obstacle.explain(scene, asked.longest, message => try_to_tell(message))
   } else {
-    (loops_lasting(scene, asked, count), "of {asked}")
+    plans = solver.loops_lasting(scene, asked, count)
+    if not plans.is_empty() { return plans }
+    advice.explain(scene, asked, message => try_to_tell(message))
   }
 
-  picked = plans.get(options.pick - 1) else fail Failure.no_loop(
-    "there's no loop {options.pick}: the search found {plans.size.with_noun("loop")} {scope}"
+  fail Failure.no_loop
+}
+
+fn picked_loop(plans: [Plan], asked: Lengths, options: Options) -> Plan {
+  if plans.get(options.pick - 1) is some(picked) { return picked }
+  found = plans.size.with_noun("loop")
+  scope = if options.length is none {
+    "within {asked.longest.with_noun("frame")}"
+  } else {
+    "of {asked}"
+  }
+
+  give_up(:no_such_pick, "there's no loop {options.pick}: the search found {found} {scope}")
+}
+
+fn refuse_sliding_feet(scene: Scene, picked: Plan, options: Options) {
+  if options.no_sheet or not sheet.would_slide(scene, picked, options.precision()) { return }
+  give_up(
+    :sliding_feet,
+    "loop {options.pick} has a stride of {picked.stride(scene)} px, so the feet would slide in whole pixels. Lock the stride at a whole number",
   )
+}
 
-  precision: sheet.Precision = if options.whole_pixels { :whole_pixels } else { :thousandths }
-  if not options.no_sheet and sheet.would_slide(scene, picked, precision) {
-    fail Failure.sliding_feet(
-      "loop {options.pick} has a stride of {picked.stride(scene)} px, so the feet would slide in whole pixels. Lock the stride at a whole number"
-    )
-  }
+fn print_loops(scene: Scene, asked: Lengths, plans: [Plan], picked: Plan, options: Options) {
+  proved require every listed in plans { is_workable(scene, listed) and asked.has(listed.frames) }
+  proved require plans.size > 0 and has_no_loop_between(scene, asked.shortest, plans[0].frames - 1)
+  proved require is_workable(scene, picked)
+  proved require options.no_sheet or not sheet.would_slide(scene, picked, options.precision())
 
   // These come first, since a reader that stops partway through the sheet ends the program.
-  if options.csv { tell_notes(scene, picked) }
+  if options.csv { tell_notes_or_fail(scene, picked) }
 
   io.with_stdout(print => {
-    if options.csv { return sheet.write_csv(scene, picked, precision, print) }
+    if options.csv {
+      return sheet.write_csv(scene, picked, options.precision(), print)
+    }
+
     print("{report.overview(scene, plans, asked)}\n{report.details(scene, picked, options.pick)}")
     if not options.no_sheet {
       print("\n")
-      sheet.write_table(scene, picked, precision, print)
+      sheet.write_table(scene, picked, options.precision(), print)
     }
   }) catch e {
-    fail Failure.lost_output("the output is incomplete: {e.text()}")
+    give_up(:lost_output, "the output is incomplete: {e.text()}")
   }
 }
 
 // What the report would have said, and a CSV sheet has no room for.
-fn tell_notes(scene: Scene, plan: Plan) {
+fn tell_notes_or_fail(scene: Scene, plan: Plan) {
   proved require is_workable(scene, plan)
   claim if succeeds {
-    every task in report.artwork_tasks(scene, plan) { deliver(task) returned _ }
+    every task in report.artwork_tasks(scene, plan) { tell_or_fail(task) returned _ }
   }
 
   claim if succeeds {
-    every warning in report.warnings(scene, plan) { deliver(warning) returned _ }
+    every warning in report.warnings(scene, plan) { tell_or_fail(warning) returned _ }
   }
 
-  for task in report.artwork_tasks(scene, plan) { deliver(task) }
-  for warning in report.warnings(scene, plan) { deliver(warning) }
+  for task in report.artwork_tasks(scene, plan) { tell_or_fail(task) }
+  for warning in report.warnings(scene, plan) { tell_or_fail(warning) }
 }
 
-// Prints one line on standard error, and fails if it can't.
-fn deliver(message: Str) {
+// Prints a note on standard error. She mustn't get a sheet without it.
+fn tell_or_fail(note: Str) {
   claim if succeeds {
-    Stderr.write("cleanloop: {system.unquoted_line(message)}\n".bytes) returned :done
+    Stderr.write("cleanloop: {system.unquoted_line(note)}\n".bytes) returned :done
   }
 
-  if Stderr.write("cleanloop: {system.unquoted_line(message)}\n") is :failed(_) {
-    fail Failure.lost_output(
-      "there's no sheet, since its artwork changes and warnings couldn't be written"
+  if Stderr.write("cleanloop: {system.unquoted_line(note)}\n") is :failed(_) {
+    give_up(
+      :lost_output,
+      "there's no sheet, since its artwork changes and warnings couldn't be written",
     )
   }
 }
 
-// The same for a failure's message. The exit code still tells of the failure if the line is lost.
-fn tell(message: Str) { Log.line("cleanloop: {system.unquoted_line(message)}") }
+// Prints a line about a failure on standard error. If it's lost, she still has the exit code.
+fn try_to_tell(message: Str) { Log.line("cleanloop: {system.unquoted_line(message)}") }
 
-fn report_error(exit_code: u8, message: Str) -> u8 {
-  tell(message)
-  exit_code
-}
-
-fn main() -> u8 {
-  options = cli.read<Options>("cleanloop") catch e { return cli.report(e) }
-  run(options) catch failure {
-    return match failure {
-      :no_loop(message) | :sliding_feet(message) => report_error(1, message)
-      :limit_too_low(message, frames) => {
-        tell(message)
-        report_error(
-          1,
-          "the shortest loop has {frames} frames, so --max-frames {frames} would find it",
-        )
-      }
-      :no_such_length => 1
-      :bad_input(message) => report_error(2, message)
-      :lost_output(message) => report_error(3, message)
-    }
-  }
-
-  0
+fn give_up(failure: Failure, message: Str) -> never {
+  try_to_tell(message)
+  fail failure
 }

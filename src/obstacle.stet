@@ -17,7 +17,17 @@ type Obstacle =
   | long_walk
   | misfit(part: Size, frames: Whole)
 
-pub fn explain(scene: Scene, max_frames: Whole) -> Text {
+// Tells her why no loop fits in her limit, and of a higher limit that would find one.
+pub fn explain(scene: Scene, max_frames: Whole, tell: fn(Str)) {
+  proved require has_no_loop(scene, max_frames)
+
+  tell("no loop fits in {max_frames.with_noun("frame")}: {reason_text(scene, max_frames)}")
+  if solver.shortest_past(scene, max_frames) is some(frames) {
+    tell("the shortest loop has {frames} frames, so --max-frames {frames} would find it")
+  }
+}
+
+fn reason_text(scene: Scene, max_frames: Whole) -> Text {
   proved require has_no_loop(scene, max_frames)
 
   names = part_names(scene)

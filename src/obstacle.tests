@@ -3,7 +3,7 @@ import ./scene_file
 const plain_walk = "walk: frames 24, stride 120\nground path: width 480\n"
 
 fn reason(text: Str, max_frames: Whole = 100) -> Text {
-  explain(scene_file.parse(text), max_frames)
+  reason_text(scene_file.parse(text), max_frames)
 }
 
 test "layers that are out of order are named, even if they aren't neighbors" {
