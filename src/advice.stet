@@ -1,4 +1,7 @@
 // What the animator is told when no loop has a length that she asked for.
+//
+// Here and in lineup.stet, `asked` is those lengths, `written` has her ranges as she wrote them,
+// and `loose` has them stretched as far as they go.
 import ./cost { Cost }
 import ./lengths { Lengths }
 import ./lineup { Request }
@@ -8,14 +11,14 @@ import ./plan { Plan }
 import ./report
 import ./rules { cycles_fit, has_loop, has_no_loop_between, is_workable, walk_fits }
 import ./scene { Cycle, Scene, Walk }
-import ./search { Search }
+import ./contender { Contender }
 import ./solver
 import ./stretch { Stretch, Value }
 
 type Advice = changes(frames: Whole, List<Stretch>) | misfit(name: Text)
 
-// A loop that her ranges could be stretched to take in. Its layers are left to the search.
-data Proposal { frames: Whole, walk_frames: Whole, cycle_frames: List<Whole>, search: Search }
+// A loop that her ranges could be stretched to take in. Its layers are left to the contender.
+data Proposal { frames: Whole, walk_frames: Whole, cycle_frames: List<Whole>, layers: Contender }
 
 spec fn Proposal.fits(self, scene: Scene) -> Bool {
   walk_fits(scene.walk, @walk_frames, @frames) and cycles_fit(scene.cycles, @cycle_frames, @frames)
@@ -109,21 +112,21 @@ fn cheapest_plan(scene: Scene, loose: Scene, asked: Lengths) -> Plan? {
 
     // A longer loop has finer steps of speed, so it's likelier to rule the others out early.
     for plays in reverse asked.shortest.ceil_div(walk_frames)..asked.longest / walk_frames + 1 {
-      if best is some(found) and found.search.best.cost.is_below(retiming) { break }
+      if best is some(found) and found.layers.best.cost.is_below(retiming) { break }
       better = proposal_for(scene, loose, walk_frames, plays * walk_frames, retiming, edit best)
       if better is not none { best = better }
     }
   }
 
-  Proposal { frames, walk_frames, cycle_frames, search } = take try best
-  scrolls = search.finish()
+  Proposal { frames, walk_frames, cycle_frames, layers } = take try best
+  scrolls = layers.finish()
   courses = solver.courses_of(loose, frames, frames / walk_frames * scene.walk.steps)
   if not solver.are_followed_by(courses, scrolls) { panic("every band is within the loose ranges") }
   Plan { frames, walk_frames, scrolls, cycle_frames }
 }
 
 // Her own timings come first, since a loop that keeps one can rule out all the others.
-fn timings(asked: Walk, loose: Walk, longest: Whole) -> List<Whole> {
+fn timings(written: Walk, loose: Walk, longest: Whole) -> List<Whole> {
   claim every length in result { loose.frames.allows(length) and length % loose.steps == 0 }
 
   var found = List<Whole>()
@@ -131,11 +134,11 @@ fn timings(asked: Walk, loose: Walk, longest: Whole) -> List<Whole> {
     if length % loose.steps == 0 { found.push(length) }
   }
 
-  found.sorted_by(length => (length - length.clamp(asked.frames.low, asked.frames.high)).abs())
+  found.sorted_by(length => (length - length.clamp(written.frames.low, written.frames.high)).abs())
 }
 
 // Returns a proposal with this timing and length, if there's one that beats `best`. Finding that
-// out may take `best`'s own search further.
+// out may settle more of `best`'s own cost.
 fn proposal_for(
   scene: Scene,
   loose: Scene,
@@ -150,30 +153,30 @@ fn proposal_for(
   (cycle_frames, cycles_cost) = try cheapest_cycles(scene.cycles, loose.cycles, frames)
   steps = frames / walk_frames * scene.walk.steps
   request = Request {
-    asked: solver.courses_of(scene, frames, steps),
+    written: solver.courses_of(scene, frames, steps),
     loose: solver.courses_of(loose, frames, steps),
     spent: cycles_cost.plus(retiming),
   }
 
   found = if edit best is some(other) {
-    other.search.challenge(request, wins_a_tie: frames < other.frames)
+    other.layers.challenge(request, wins_a_tie: frames < other.frames)
   } else {
-    search.start(request)
+    contender.first(request)
   }
 
-  Proposal { frames, walk_frames, cycle_frames, search: try found }
+  Proposal { frames, walk_frames, cycle_frames, layers: try found }
 }
 
-fn cheapest_cycles(asked: [Cycle], loose: [Cycle], frames: Whole) -> (List<Whole>, Cost)? {
-  proved require loose.size == asked.size
-  proved require every i, cycle in asked {
+fn cheapest_cycles(written: [Cycle], loose: [Cycle], frames: Whole) -> (List<Whole>, Cost)? {
+  proved require loose.size == written.size
+  proved require every i, cycle in written {
     loose[i].frames.allows(cycle.frames.low) and loose[i].frames.allows(cycle.frames.high)
   }
 
   claim if result is some((found, _)) { cycles_fit(loose, found, frames) }
 
   var lengths = List<Whole>(), total = Cost.zero()
-  for i, cycle in asked {
+  for i, cycle in written {
     length = cycle.frames.divisors_of(frames).first()
       else try stretch.nearest_divisor(cycle.frames, loose[i].frames, frames, frames)
     lengths.push(length)

@@ -11,9 +11,9 @@ import ./numbers { Natural, Whole }
 import ./scroll { Course, Distance, Scroll, fastest, max_distance, slowest }
 import ./stretch
 
-// One length and timing. `asked` has her own ranges, and `loose` has them stretched as far as they
-// go. `spent` is the cost of the walk's frames and the cycles.
-pub data Request { asked: List<Course>, loose: List<Course>, spent: Cost }
+// One length and timing. `written` has her own ranges, and `loose` has them stretched as far as
+// they go. `spent` is the cost of the walk's frames and the cycles.
+pub data Request { written: List<Course>, loose: List<Course>, spent: Cost }
 
 // A scroll for each layer, nearest first. The cost is exact, and includes what was spent.
 pub data Lineup { scrolls: List<Scroll>, cost: Cost }
@@ -32,15 +32,15 @@ data Stack {
 // Returns a lineup whose blurred cost is least, if the marks allow one that she `can_afford`.
 pub fn Request.cheapest(self, marks: [Ratio], can_afford: fn(Cost) -> Bool) -> Lineup? {
   still = Scroll { width: 1, repeats: 0 }
-  var stacks = @asked.map(_ => List<Stack>())
+  var stacks = @written.map(_ => List<Stack>())
   stacks.push([Stack { scroll: still, to_outrun: 0, behind: 0, cost: @spent.blurred(marks) }])
-  for i in reverse 0..@asked.size {
-    stacks[i] = stacks_on(stacks[i + 1], @asked[i], @loose[i], marks, can_afford)
+  for i in reverse 0..@written.size {
+    stacks[i] = stacks_on(stacks[i + 1], @written[i], @loose[i], marks, can_afford)
     if stacks[i].is_empty() { return none }
   }
 
   var scrolls = List<Scroll>(), total = @spent, at = stacks[0].size - 1, room = max_distance
-  for i, course in @asked {
+  for i, course in @written {
     scroll = eased(stacks[i][at].scroll, course, @loose[i], room)
     scrolls.push(scroll)
     total = total
@@ -60,15 +60,15 @@ fn rate_kind(course: Course) -> Kind {
 // Puts one more layer in front. Both `behind` and the result are as `worth_keeping` returns them.
 fn stacks_on(
   behind: [Stack],
-  asked: Course,
+  written: Course,
   loose: Course,
   marks: [Ratio],
   can_afford: fn(Cost) -> Bool,
 ) -> List<Stack> {
   widths =
-    bands(:artwork, asked.width.as_fractions(), 1, (loose.width.low, loose.width.high), marks)
+    bands(:artwork, written.width.as_fractions(), 1, (loose.width.low, loose.width.high), marks)
   limits = (loose.least_distance(), loose.most_distance())
-  distances = bands(rate_kind(asked), asked.rate, asked.count, limits, marks)
+  distances = bands(rate_kind(written), written.rate, written.count, limits, marks)
   var found = List<Stack>()
   for width in widths {
     range = WholeLeeway { low: width.least, wanted: width.least, high: width.most }
@@ -146,10 +146,10 @@ fn Band.new(least: i128, most: i128, take cost: Cost) -> Band {
 
 // Lets a layer speed up toward its range, as far as `room`, which never costs more. Otherwise a
 // small change is often only just under the marks, and the search takes many more tries.
-fn eased(scroll: Scroll, asked: Course, loose: Course, room: Natural) -> Scroll {
-  most = max(scroll.distance(), min(room, asked.most_distance()))
-  if asked.width.has(scroll.width) { return fastest(asked.width, most) }
-  width = stretch.nearest_divisor(asked.width, loose.width, scroll.distance(), most)
+fn eased(scroll: Scroll, written: Course, loose: Course, room: Natural) -> Scroll {
+  most = max(scroll.distance(), min(room, written.most_distance()))
+  if written.width.has(scroll.width) { return fastest(written.width, most) }
+  width = stretch.nearest_divisor(written.width, loose.width, scroll.distance(), most)
     else panic("the scroll's own width would do")
   Scroll { width, repeats: most / width }
 }

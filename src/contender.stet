@@ -1,48 +1,52 @@
-// Finds the cheapest lineup for any of many requests. It settles a cost in the order that costs are
-// ranked: the number of changes, the largest size, the next largest and so on. Most requests lose
-// on the first two, so the rest is put off until there's a tie, or a winner.
+// Finds the cheapest lineup for any of many requests, by holding on to one contender and letting
+// each other request challenge it. lineup.stet explains the words, with an example.
+//
+// A cost is settled in the order that costs are ranked: the number of changes, the largest size,
+// the next largest and so on. Most requests lose on the first two, so the rest is put off until
+// there's a tie, or a winner.
 import ./cost { Ratio }
 import ./lineup { Lineup, Request }
 import ./scroll { Scroll }
 
-// This only affects how long the search takes.
+// This only affects how long the advice takes.
 const few_changes = 3
 
-// `marks` are the largest sizes of change in `best`, each just once. No lineup for the request is
-// cheaper than `best`, when both are blurred by them.
-pub type Search { request: Request, pub readonly best: Lineup, marks: List<Ratio> }
+// A request, and the cheapest lineup that's been found for it so far. `marks` are the sizes that
+// are settled: the largest in `best`, each just once. No lineup for the request is cheaper than
+// `best`, when both are blurred by them.
+pub type Contender { request: Request, pub readonly best: Lineup, marks: List<Ratio> }
 
 // Returns none if the layers can't fit however they're stretched.
-pub fn start(take request: Request) -> Search? {
+pub fn first(take request: Request) -> Contender? {
   best = try request.cheapest([], _ => true)
-  Search { request, best, marks: [] }
+  Contender { request, best, marks: [] }
 }
 
-// Returns a search for the rival, if that will end with a cheaper lineup than this one.
-pub fn Search.challenge(edit self, take rival: Request, wins_a_tie: Bool) -> Search? {
+// Returns the rival as the new contender, if it will end with a cheaper lineup than this one.
+pub fn Contender.challenge(edit self, take rival: Request, wins_a_tie: Bool) -> Contender? {
   if @quickly_rules_out(rival) { return none }
 
-  // Each round uses one more mark. While the rival ties, its cheapest lineup has those sizes too.
-  var tied = List<Ratio>(), marks = List<Ratio>()
+  // The two are compared by their first `depth` marks, and one more after each tie.
+  var depth = 0
   loop {
-    to_beat = @best.cost.blurred(marks)
-    best = try rival.cheapest(marks, price => not to_beat.is_below(price))
-    if best.cost.blurred(marks).is_below(to_beat) {
-      return Search { request: rival, best, marks: tied }
+    to_beat = @best.cost.blurred(@marks[..depth])
+    best = try rival.cheapest(@marks[..depth], price => not to_beat.is_below(price))
+    if best.cost.blurred(@marks[..depth]).is_below(to_beat) {
+      // It won on the last of those marks, so it only shares the ones before.
+      return Contender { request: rival, best, marks: @marks[..max(depth - 1, 0)] }
     }
 
-    if marks.size == @marks.size and not @add_mark() {
-      return if wins_a_tie { Search { request: rival, best, marks } } else { none }
+    if depth == @marks.size and not @add_mark() {
+      return if wins_a_tie { Contender { request: rival, best, marks: @marks } } else { none }
     }
 
-    tied = marks
-    marks.push(@marks[marks.size])
+    depth += 1
   }
 }
 
 // A tie in the number of changes takes every layer to find. If there are only a few changes, it's
 // quicker to see that the rival has no fewer, and no smaller ones.
-fn Search.quickly_rules_out(self, rival: Request) -> Bool {
+fn Contender.quickly_rules_out(self, rival: Request) -> Bool {
   if @best.cost.changes > few_changes or @marks.is_empty() { return false }
   count = @best.cost.blurred([])
   largest = @best.cost.blurred(@marks[..1])
@@ -51,14 +55,14 @@ fn Search.quickly_rules_out(self, rival: Request) -> Bool {
 }
 
 // Returns the scrolls of the request's cheapest lineup.
-pub fn Search.finish(take self) -> List<Scroll> {
+pub fn Contender.finish(take self) -> List<Scroll> {
   while @add_mark() {}
   @best.scrolls
 }
 
 // Makes the next size of change as small as it can be, and marks it. Returns false if every size
 // is marked already.
-fn Search.add_mark(edit self) -> Bool {
+fn Contender.add_mark(edit self) -> Bool {
   var too_small = cost.unchanged
   while @best.cost.largest_below(@marks) is some(size) {
     _ = @improve(size)
@@ -77,7 +81,7 @@ fn Search.add_mark(edit self) -> Bool {
 }
 
 // Looks for a cheaper lineup, whose unmarked changes are no larger than `size`.
-fn Search.improve(edit self, size: Ratio) -> Bool {
+fn Contender.improve(edit self, size: Ratio) -> Bool {
   marks = @marks + [size]
   to_beat = @best.cost.blurred(marks)
   found = @request.cheapest(marks, price => not to_beat.is_below(price)) else return false
