@@ -155,6 +155,7 @@ fn proposal_for(
   request = Request {
     written: solver.courses_of(scene, frames, steps),
     loose: solver.courses_of(loose, frames, steps),
+    ground: scene.ground(),
     spent: cycles_cost.plus(retiming),
   }
 

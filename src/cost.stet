@@ -44,10 +44,14 @@ pub fn of_whole(kind: Kind, range: WholeLeeway, number: Whole) -> Cost {
 
 // For stretching the range to take in `total / count`.
 pub fn of_rate(kind: Kind, range: Leeway, total: Natural, count: Whole) -> Cost {
-  low = (i128(range.low.numerator) * count, i128(total) * range.low.denominator)
-  if low.0 > low.1 { return Cost.of(kind, low.0, low.1) }
-  high = (i128(total) * range.high.denominator, i128(range.high.numerator) * count)
-  if high.0 > high.1 { return Cost.of(kind, high.0, high.1) }
+  // Each end is compared with that fraction over a common denominator.
+  low_end = i128(range.low.numerator) * count
+  beside_low = i128(total) * range.low.denominator
+  if beside_low < low_end { return Cost.of(kind, low_end, beside_low) }
+
+  high_end = i128(range.high.numerator) * count
+  beside_high = i128(total) * range.high.denominator
+  if beside_high > high_end { return Cost.of(kind, beside_high, high_end) }
   Cost.zero()
 }
 

@@ -11,12 +11,15 @@ import ./numbers { Natural, Whole }
 import ./scroll { Course, Distance, Scroll, fastest, max_distance, slowest }
 import ./stretch
 
-// One length and timing. `written` has her own ranges, and `loose` has them stretched as far as
-// they go. `spent` is the cost of the walk's frames and the cycles.
-pub data Request { written: List<Course>, loose: List<Course>, spent: Cost }
+// One length and timing, with a course for each layer. `ground` is that layer's position, and
+// `spent` is the cost of the walk's frames and the cycles.
+pub data Request { written: List<Course>, loose: List<Course>, ground: Size, spent: Cost }
 
 // A scroll for each layer, nearest first. The cost is exact, and includes what was spent.
 pub data Lineup { scrolls: List<Scroll>, cost: Cost }
+
+// The widths, or the distances, that a layer could have if its range were stretched all the way.
+data Limits { least: Distance, most: Distance }
 
 // Widths, or distances, that a layer can have for the same blurred cost.
 data Band { least: Distance, most: Distance, cost: Cost }
@@ -31,48 +34,75 @@ data Stack {
 
 // Returns a lineup whose blurred cost is least, if the marks allow one that she `can_afford`.
 pub fn Request.cheapest(self, marks: [Ratio], can_afford: fn(Cost) -> Bool) -> Lineup? {
-  still = Scroll { width: 1, repeats: 0 }
-  var stacks = @written.map(_ => List<Stack>())
-  stacks.push([Stack { scroll: still, to_outrun: 0, behind: 0, cost: @spent.blurred(marks) }])
-  for i in reverse 0..@written.size {
-    stacks[i] = stacks_on(stacks[i + 1], @written[i], @loose[i], marks, can_afford)
-    if stacks[i].is_empty() { return none }
-  }
-
-  var scrolls = List<Scroll>(), total = @spent, at = stacks[0].size - 1, room = max_distance
-  for i, course in @written {
-    scroll = eased(stacks[i][at].scroll, course, @loose[i], room)
-    scrolls.push(scroll)
-    total = total
-      .plus(cost.of_whole(:artwork, course.width, scroll.width))
-      .plus(cost.of_rate(rate_kind(course), course.rate, scroll.distance(), course.count))
-    at = stacks[i][at].behind
-    room = scroll.distance() - 1
-  }
-
+  scrolls = @trace_cheapest(try @stack_up(marks, can_afford))
+  total = @exact_cost(scrolls)
   Lineup { scrolls, cost: total }
 }
 
-fn rate_kind(course: Course) -> Kind {
-  if course.spares is :rate { :walk } else { :speed }
+// Returns each layer's stacks, which it builds from the horizon forward.
+fn Request.stack_up(self, marks: [Ratio], can_afford: fn(Cost) -> Bool) -> List<List<Stack>>? {
+  // The farthest layer is built on a stack that has no layers, and so needn't be outrun.
+  still = Scroll { width: 1, repeats: 0 }
+  var stacks = @written.map(_ => List<Stack>())
+  stacks.push([Stack { scroll: still, to_outrun: 0, behind: 0, cost: @spent.blurred(marks) }])
+  for layer in reverse 0..@written.size {
+    stacks[layer] = @stacks_on(stacks[layer + 1], layer, marks, can_afford)
+    if stacks[layer].is_empty() { return none }
+  }
+
+  stacks
+}
+
+// Follows the nearest layer's cheapest stack, which is its last, back to the horizon.
+fn Request.trace_cheapest(self, stacks: [List<Stack>]) -> List<Scroll> {
+  var scrolls = List<Scroll>(), at = stacks[0].size - 1, room = max_distance
+  for layer, course in @written {
+    scroll = eased(stacks[layer][at].scroll, course, @loose[layer], room)
+    scrolls.push(scroll)
+    at = stacks[layer][at].behind
+    room = scroll.distance() - 1
+  }
+
+  scrolls
+}
+
+fn Request.exact_cost(self, scrolls: [Scroll]) -> Cost {
+  var total = @spent
+  for layer, course in @written {
+    scroll = scrolls[layer]
+    total = total
+      .plus(cost.of_whole(:artwork, course.width, scroll.width))
+      .plus(cost.of_rate(@rate_kind(layer), course.rate, scroll.distance(), course.count))
+  }
+
+  total
+}
+
+// The ground's rate is the stride, so changing it means redrawing the walk.
+fn Request.rate_kind(self, layer: Size) -> Kind {
+  if layer == @ground { :walk } else { :speed }
 }
 
 // Puts one more layer in front. Both `behind` and the result are as `worth_keeping` returns them.
-fn stacks_on(
+fn Request.stacks_on(
+  self,
   behind: [Stack],
-  written: Course,
-  loose: Course,
+  layer: Size,
   marks: [Ratio],
   can_afford: fn(Cost) -> Bool,
 ) -> List<Stack> {
-  widths =
-    bands(:artwork, written.width.as_fractions(), 1, (loose.width.low, loose.width.high), marks)
-  limits = (loose.least_distance(), loose.most_distance())
-  distances = bands(rate_kind(written), written.rate, written.count, limits, marks)
+  written = @written[layer]
+  loose = @loose[layer]
+  width_limits = Limits { least: loose.width.low, most: loose.width.high }
+  widths = bands(:artwork, written.width.as_fractions(), 1, width_limits, marks)
+  distance_limits = Limits { least: loose.least_distance(), most: loose.most_distance() }
+  distances = bands(@rate_kind(layer), written.rate, written.count, distance_limits, marks)
   var found = List<Stack>()
   for width in widths {
     range = WholeLeeway { low: width.least, wanted: width.least, high: width.most }
     for distance in distances {
+      // `plus` takes the cost that it adds to, so starting from `width.cost` would copy it each
+      // time, which is slower.
       own = Cost.zero().plus(width.cost).plus(distance.cost)
       var next = behind.partition_point(stack => not can_afford(stack.cost.plus(own)))
       while next < behind.size and behind[next].to_outrun <= distance.most {
@@ -113,15 +143,9 @@ fn worth_keeping(take stacks: List<Stack>) -> List<Stack> {
 
 // What the marks allow of a range that's taken `count` times over, within the limits of any
 // stretch. The band of small changes overlaps her own range, where the free band is the cheaper.
-fn bands(
-  kind: Kind,
-  range: Leeway,
-  count: Whole,
-  limits: (Natural, Natural),
-  marks: [Ratio],
-) -> List<Band> {
+fn bands(kind: Kind, range: Leeway, count: Whole, limits: Limits, marks: [Ratio]) -> List<Band> {
   (low, high) = cost.reach(range, count, cost.unchanged)
-  var found = List<Band>(), least = i128(limits.0), most = i128(limits.1)
+  var found = List<Band>(), least = i128(limits.least), most = i128(limits.most)
   if low.total <= high.total { found.push(Band(low.total, high.total, Cost.zero())) }
   if low.total <= least and most <= high.total { return found }
   for mark in marks {
