@@ -1,5 +1,5 @@
 // How much a set of changes asks of the animator, so that the advice can be the one that asks
-// least.
+// least. lineup.stet explains marks and blurring, with an example.
 import big
 import ./leeway { Leeway, WholeLeeway }
 import ./numbers { Natural, Whole }

@@ -1,10 +1,28 @@
 // Fits all the layers to one loop as cheaply as it can, when their ranges may be stretched.
 //
-// A layer may have 10^12 distances to choose from, each at its own cost. So costs are blurred by
-// some marks, which are sizes of change, largest first. A change has to be the size of a mark, or
-// else smaller than them all, and the small ones count alike. That leaves a layer just a few
-// choices, and in each it leaves the most room in front by being as slow as it can. search.stet
-// finds the marks that make the answer exact.
+// A layer may have 10^12 distances to choose from, each at its own cost. That's too many to try, so
+// most are treated alike:
+//
+// - A change's *size* is its ratio to the nearer end of her range, so halving has a size of 2.
+// - The *marks* are a few sizes, largest first. A change has to be the size of a mark, or else
+//   smaller than them all, and it's then called small.
+// - A *blurred* cost counts the small changes, but leaves out their sizes.
+// - A *band* is a run of widths, or of distances, with one blurred cost. A layer has only a few,
+//   and in each it leaves the most room in front by being as slow as it can.
+// - A *stack* is a way to fit one layer and all those behind it. It's only kept if it's cheaper
+//   than every slower one.
+//
+// For example, say that two layers are locked at 10 px wide, and are out of order. In this loop the
+// trees may go 10 to 20 px, and the hills behind them 80 to 90. Either the hills slow down to 10,
+// which has a size of 8, or the trees speed up to 90, which has a size of 4.5.
+//
+// With no marks, each of those is one small change, so the slower stack is kept: trees at 20 on
+// hills at 10. With a mark of 8, the hills' bands are 80 to 90 for nothing, 10 or 720 for a change
+// of that size, and 11 to 719 for a small one. Their stacks are at 10, 20 and 80. Trees at 90 on
+// the last of those have just a small change, which is now cheaper than the hills' marked one. A
+// mark of 4.5 finds nothing cheaper still, so that answer is exact.
+//
+// contender.stet chooses the marks in that way, and lineup.tests runs this example.
 import ./cost { Cost, Kind, Ratio }
 import ./leeway { Leeway, WholeLeeway }
 import ./numbers { Natural, Whole }
