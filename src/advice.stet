@@ -77,7 +77,7 @@ fn advise(scene: Scene, asked: Lengths) -> Advice {
     stretch.no_bending_goes_further(scene, edited, plan)
   }
 
-  if obstacle.first_misfit(loose, asked) is some(name) { return :misfit(name) }
+  if obstacle.misfit_name(loose, asked) is some(name) { return :misfit(name) }
   plan = cheapest_plan(scene, loose, asked) else panic("every part was found to fit")
   :changes(plan.frames, stretch.needed_for(scene, plan))
 }

@@ -10,12 +10,12 @@ import ./scene { Layer, Scene, Walk }
 import ./scroll { Scroll }
 import ./solver
 
-// A scene's parts are its layers and then its cycles. A misfit is the first that can't join those
-// before it, which would loop in `frames`.
-type Obstacle =
-  | out_of_order(nearer: Size, farther: Size)
-  | long_walk
-  | misfit(part: Size, frames: Whole)
+type Obstacle = out_of_order(nearer: Size, farther: Size) | misfit(Misfit)
+
+// The first of the walk and the parts that can't fit with those before it. A scene's parts are its
+// layers and then its cycles, numbered from 0. The walk and the parts before this one would loop in
+// `frames`.
+type Misfit = walk | part(number: Size, frames: Whole)
 
 // Tells her why no loop fits in her limit, and of a higher limit that would find one.
 pub fn explain(scene: Scene, max_frames: Whole, tell: fn(Str)) {
@@ -33,8 +33,8 @@ fn reason_text(scene: Scene, max_frames: Whole) -> Text {
   names = part_names(scene)
   match find(scene, max_frames) {
     :out_of_order(nearer, farther) => order_text(scene, nearer, farther)
-    :long_walk => "the walk alone is longer"
-    :misfit(part, frames) => {
+    :misfit(:walk) => "the walk alone is longer"
+    :misfit(:part(part, frames)) => {
       var fitted = "the walk"
       for name in names[..part] { fitted += " and {name}" }
       "{frames} frames would do for {fitted}, but {names[part]} can't join in. Let a value bend further"
@@ -52,46 +52,15 @@ fn order_text(scene: Scene, nearer: Size, farther: Size) -> Text {
   "{scene.layers[farther].name} is listed behind {scene.layers[nearer].name}, but can't be slower than it"
 }
 
-// Names the first of the walk and the parts that can't fit with those before it, in a loop of any
-// length that she asked for. It returns none if the whole scene has such a loop.
-pub fn first_misfit(scene: Scene, asked: Lengths) -> Text? {
+// Names the misfit for the lengths that she asked for. It returns none if the whole scene has a
+// loop of one of them.
+pub fn misfit_name(scene: Scene, asked: Lengths) -> Text? {
   claim (result is not none) == has_no_loop_between(scene, asked.shortest, asked.longest)
 
-  count = try fewest_parts_with_no_loop(scene, asked)
-  if count == 0 { "walk" } else { part_names(scene)[count - 1] }
-}
-
-fn fewest_parts_with_no_loop(scene: Scene, asked: Lengths) -> Size? {
-  claim (result is not none) == has_no_loop_between(scene, asked.shortest, asked.longest)
-  claim if result is some(count) {
-    count <= scene.layers.size + scene.cycles.size
-      and has_no_loop_between(first_parts(scene, count), asked.shortest, asked.longest)
-      and (count == 0
-        or not has_no_loop_between(first_parts(scene, count - 1), asked.shortest, asked.longest))
+  match try find_misfit(scene, asked) {
+    :walk => "walk"
+    :part(part, _) => part_names(scene)[part]
   }
-
-  // Adding a part can't make a shorter loop work, so each search starts where the last one ended.
-  var frames = asked.shortest
-  for count in 0..scene.layers.size + scene.cycles.size + 1 {
-    invariant asked.has(frames)
-    invariant if count == 0 {
-      frames == asked.shortest
-    } else {
-      has_loop(first_parts(scene, count - 1), frames)
-        and has_no_loop_between(first_parts(scene, count - 1), asked.shortest, frames - 1)
-    }
-
-    spec parts = first_parts(scene, count)
-    proof fewer_parts_loop_too(parts, scene)
-    if count > 0 {
-      proof fewer_parts_loop_too(first_parts(scene, count - 1), parts)
-    }
-
-    frames =
-      solver.shortest_between(first_parts(scene, count), frames, asked.longest) else return count
-  }
-
-  none
 }
 
 fn part_names(scene: Scene) -> List<Text> {
@@ -104,11 +73,11 @@ fn find(scene: Scene, max_frames: Whole) -> Obstacle {
       and never_outruns(scene.layers[nearer], scene.layers[farther], scene.walk)
   }
 
-  claim if result is :long_walk {
+  claim if result is :misfit(:walk) {
     every length in 1..=max_frames { not walk_fits(scene.walk, length, length) }
   }
 
-  claim if result is :misfit(part, frames) {
+  claim if result is :misfit(:part(part, frames)) {
     part < scene.layers.size + scene.cycles.size
       and frames <= max_frames
       and has_loop(first_parts(scene, part), frames)
@@ -116,27 +85,43 @@ fn find(scene: Scene, max_frames: Whole) -> Obstacle {
   }
 
   if find_out_of_order(scene) is some((nearer, farther)) { return :out_of_order(nearer, farther) }
+  misfit = find_misfit(scene, Lengths { shortest: 1, longest: max_frames })
+    else panic("the whole scene has no loop")
+  proof one_walk_is_a_loop(first_parts(scene, 0))
+  :misfit(misfit)
+}
 
-  // One cycle of the walk is a loop for a scene that has nothing else.
-  prove every length in 1..=max_frames {
-    if walk_fits(scene.walk, length, length) {
-      is_workable(first_parts(scene, 0), Plan {
-        frames: length,
-        walk_frames: length,
-        scrolls: [],
-        cycle_frames: [],
-      })
-    }
+// Starts from the walk alone, and adds the scene's parts until there's no loop of those lengths.
+fn find_misfit(scene: Scene, asked: Lengths) -> Misfit? {
+  claim (result is not none) == has_no_loop_between(scene, asked.shortest, asked.longest)
+  claim if result is some(:walk) {
+    has_no_loop_between(first_parts(scene, 0), asked.shortest, asked.longest)
   }
 
-  // This starts from the walk alone, and adds the scene's parts until one of them doesn't fit.
-  var frames = shortest_length(first_parts(scene, 0), max_frames) else return :long_walk
+  claim if result is some(:part(part, frames)) {
+    part < scene.layers.size + scene.cycles.size
+      and asked.has(frames)
+      and has_loop(first_parts(scene, part), frames)
+      and has_no_loop_between(first_parts(scene, part + 1), asked.shortest, asked.longest)
+  }
+
+  proof fewer_parts_loop_too(first_parts(scene, 0), scene)
+  var frames =
+    solver.shortest_between(first_parts(scene, 0), asked.shortest, asked.longest) else return :walk
+
+  // Adding a part can't make a shorter loop work, so each search starts where the last one ended.
   for part in 0..scene.layers.size + scene.cycles.size {
-    frames =
-      shortest_length(first_parts(scene, part + 1), max_frames) else return :misfit(part, frames)
+    invariant asked.has(frames)
+    invariant has_loop(first_parts(scene, part), frames)
+      and has_no_loop_between(first_parts(scene, part), asked.shortest, frames - 1)
+
+    joined = first_parts(scene, part + 1)
+    proof fewer_parts_loop_too(joined, scene)
+    proof fewer_parts_loop_too(first_parts(scene, part), joined)
+    frames = solver.shortest_between(joined, frames, asked.longest) else return :part(part, frames)
   }
 
-  panic("the whole scene has no loop")
+  none
 }
 
 // Returns the positions of a nearer layer and of a farther one that it can't outrun.
@@ -210,11 +195,4 @@ fn first_parts(scene: Scene, count: Size) -> Scene {
 
   layers = scene.layers.first_items(count)
   Scene { ..scene, layers, cycles: scene.cycles.first_items(count - layers.size) }
-}
-
-fn shortest_length(scene: Scene, max_frames: Whole) -> Whole? {
-  claim if result is some(frames) { frames <= max_frames and has_loop(scene, frames) }
-  claim if result is none { has_no_loop(scene, max_frames) }
-
-  solver.shortest_loops(scene, max_frames, 1).first()?.frames
 }

@@ -1,4 +1,5 @@
-// Why it's enough to compare two layers over one cycle of the quickest walk and of the slowest.
+// Why it's enough to compare two layers over one cycle of the quickest walk and of the slowest, and
+// to add a scene's parts one at a time.
 part of obstacle
 
 spec fn rate_of(layer: Layer, walk: Walk) -> Leeway {
@@ -53,6 +54,21 @@ proof fn an_extreme_walk_gains_too(
 ) {
   require 0 < quickest <= length <= slowest, gains(nearer, farther, walk, length)
   claim gains(nearer, farther, walk, quickest) or gains(nearer, farther, walk, slowest)
+}
+
+// One cycle of the walk is a loop for a scene that has nothing else.
+proof fn one_walk_is_a_loop(scene: Scene) {
+  require scene.layers.is_empty(), scene.cycles.is_empty()
+  claim every length: Whole {
+    if walk_fits(scene.walk, length, length) { has_loop(scene, length) }
+  } by {
+    prove is_workable(scene, Plan {
+      frames: length,
+      walk_frames: length,
+      scrolls: [],
+      cycle_frames: [],
+    })
+  }
 }
 
 // A scene's loop is still one when the last of its layers and cycles are left out.
