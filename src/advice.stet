@@ -13,9 +13,10 @@ import ./rules { cycles_fit, has_loop, has_no_loop_between, is_workable, walk_fi
 import ./scene { Cycle, Scene, Walk }
 import ./contender { Contender }
 import ./solver
-import ./stretch { Stretch, Value }
+import ./stretch
+import ./values { Change }
 
-type Advice = changes(frames: Whole, List<Stretch>) | misfit(name: Text)
+type Advice = changes(frames: Whole, List<Change>) | misfit(name: Text)
 
 // A loop that her ranges could be stretched to take in. Its layers are left to the contender.
 data Proposal { frames: Whole, walk_frames: Whole, cycle_frames: List<Whole>, layers: Contender }
@@ -56,7 +57,7 @@ fn advise(scene: Scene, asked: Lengths) -> Advice {
   }
 
   claim if result is :changes(_, changes) {
-    every change in changes { change.is_allowed(scene) }
+    every change in changes { stretch.is_allowed(scene, change) }
   }
 
   // She's told that bending can't help only if it can't.
@@ -82,21 +83,12 @@ fn advise(scene: Scene, asked: Lengths) -> Advice {
   :changes(plan.frames, stretch.needed_for(scene, plan))
 }
 
-fn advice_text(scene: Scene, change: Stretch) -> Text {
-  proved require change.is_allowed(scene)
+fn advice_text(scene: Scene, change: Change) -> Text {
+  proved require stretch.is_allowed(scene, change)
 
-  percent = report.percent_text(stretch.range_of(scene, change.value).wanted, change.to)
-  "let {words_for(scene, change.value)} go to {change.to} ({percent})"
-}
-
-fn words_for(scene: Scene, value: Value) -> Text {
-  match value {
-    :walk_frames => "walk frames"
-    :rate(i) if scene.layers[i].pace is :ground => "walk stride"
-    :rate(i) => "{scene.layers[i].name} speed"
-    :width(i) => "{scene.layers[i].name} width"
-    :cycle_frames(i) => "{scene.cycles[i].name} frames"
-  }
+  value = change.value
+  percent = report.percent_text(values.range_of(scene, value).wanted, change.to)
+  "let {values.owner_of(scene, value)} {value.quantity().in_advice} go to {change.to} ({percent})"
 }
 
 // Tries each timing of the walk, in each length that it divides.

@@ -7,21 +7,7 @@ import ./numbers { Fraction, Positive, Whole, max_number }
 import ./plan { Plan }
 import ./rules { is_workable }
 import ./scene { Cycle, Layer, Scene, Walk }
-
-// A value in a scene, by its layer's or its cycle's position. The ground's rate is the walk's
-// stride, and any other layer's is its speed.
-pub type Value = walk_frames | width(Size) | rate(Size) | cycle_frames(Size)
-
-// A change that stretches one value's range to take in one number.
-pub data Stretch { value: Value, to: Fraction }
-
-pub spec fn has_value(scene: Scene, value: Value) -> Bool {
-  match value {
-    :walk_frames => true
-    :width(i) | :rate(i) => i < scene.layers.size
-    :cycle_frames(i) => i < scene.cycles.size
-  }
-}
+import ./values { Change, Value, count_in, has_value, number_in, range_of, total_in }
 
 // Whether the scenes differ only in their ranges, as far as a loop can tell.
 pub spec fn has_same_parts(scene: Scene, other: Scene) -> Bool {
@@ -34,7 +20,7 @@ pub spec fn has_same_parts(scene: Scene, other: Scene) -> Bool {
 }
 
 // Whether `edited` is the scene after she has made these changes. Its ranges may be wider still.
-pub spec fn takes_in(edited: Scene, scene: Scene, changes: [Stretch]) -> Bool {
+pub spec fn takes_in(edited: Scene, scene: Scene, changes: [Change]) -> Bool {
   has_same_parts(scene, edited)
     and every value: Value {
       if has_value(scene, value) { range_of(edited, value).covers(range_of(scene, value)) }
@@ -56,30 +42,30 @@ spec fn may_become(range: Leeway, edited: Leeway) -> Bool {
 }
 
 // Whether the change is one that she may be advised to make.
-pub spec fn Stretch.is_allowed(self, scene: Scene) -> Bool {
-  has_value(scene, @value)
-    and not range_of(scene, @value).holds_one_number()
-    and 0 < @to.numerator <= 1_000_000 * @to.denominator
+pub spec fn is_allowed(scene: Scene, change: Change) -> Bool {
+  has_value(scene, change.value)
+    and not range_of(scene, change.value).holds_one_number()
+    and 0 < change.to.numerator <= 1_000_000 * change.to.denominator
 }
 
-// A stretch for each value that the loop takes outside its range.
-pub fn needed_for(scene: Scene, plan: Plan) -> List<Stretch> {
+// A change for each value that the loop takes outside its range.
+pub fn needed_for(scene: Scene, plan: Plan) -> List<Change> {
   proved require is_workable(loosened(scene), plan)
-  claim every change in result { change.is_allowed(scene) }
+  claim every change in result { is_allowed(scene, change) }
   claim every edited: Scene {
     if takes_in(edited, scene, result) { is_workable(edited, plan) }
   } by {
     stretching_is_enough(scene, loosened(scene), edited, plan, result)
   }
 
-  var changes = List<Stretch>()
-  all = values(scene)
+  var changes = List<Change>()
+  all = values.of(scene)
   for at, value in all {
     invariant every done in all[..at] { is_provided_for(scene, plan, done, changes) }
 
     to = number_in(scene, plan, value)
     proof a_number_outside_is_allowed(scene, plan, value)
-    if not range_of(scene, value).has(to) { changes.push(Stretch { value, to }) }
+    if not range_of(scene, value).has(to) { changes.push(Change { value, to }) }
   }
 
   prove every value: Value {
@@ -87,57 +73,6 @@ pub fn needed_for(scene: Scene, plan: Plan) -> List<Stretch> {
   }
 
   changes
-}
-
-// In the order that the advice gives them.
-fn values(scene: Scene) -> List<Value> {
-  claim every value in result { has_value(scene, value) }
-  claim result.has(:walk_frames)
-  claim every i in 0..scene.layers.size { result.has(:width(i)) and result.has(:rate(i)) }
-  claim every i in 0..scene.cycles.size { result.has(:cycle_frames(i)) }
-
-  var all: List<Value> = [:walk_frames]
-  for i, layer in scene.layers {
-    invariant every done in 0..i {
-      if scene.layers[done].pace is :ground { all.has(:rate(done)) }
-    }
-
-    if layer.pace is :ground { all.push(:rate(i)) }
-  }
-
-  for i, layer in scene.layers {
-    all.push(:width(i))
-    if layer.pace is not :ground { all.push(:rate(i)) }
-  }
-
-  for i in 0..scene.cycles.size { all.push(:cycle_frames(i)) }
-  all
-}
-
-pub fn range_of(scene: Scene, value: Value) -> Leeway {
-  proved require has_value(scene, value)
-  claim never panics
-
-  match value {
-    :walk_frames => scene.walk.frames.as_fractions()
-    :width(i) => scene.layers[i].width.as_fractions()
-    :rate(i) => if scene.layers[i].pace is :speed(speed) { speed } else { scene.walk.stride }
-    :cycle_frames(i) => scene.cycles[i].frames.as_fractions()
-  }
-}
-
-fn number_in(scene: Scene, plan: Plan, value: Value) -> Fraction {
-  claim result.numerator == total_in(plan, value)
-    and result.denominator == count_in(scene, plan, value)
-
-  match value {
-    :walk_frames => Fraction(plan.walk_frames)
-    :width(i) => Fraction(plan.scrolls[i].width)
-    :rate(i) if scene.layers[i].pace is :ground =>
-      Fraction(plan.scrolls[i].distance(), plan.steps(scene.walk))
-    :rate(i) => plan.speed(i)
-    :cycle_frames(i) => Fraction(plan.cycle_frames[i])
-  }
 }
 
 // The scene with every unlocked value free to go as far as it could ever be stretched.

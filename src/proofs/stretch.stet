@@ -1,28 +1,12 @@
 // A loop that fits one scene fits any other whose ranges have each of its numbers.
 part of stretch
 
-// The number that the loop gives a value is `total_in` divided by `count_in`.
-spec fn total_in(plan: Plan, value: Value) -> Int {
-  match value {
-    :walk_frames => plan.walk_frames
-    :width(i) => if i < plan.scrolls.size { plan.scrolls[i].width } else { 0 }
-    :rate(i) => if i < plan.scrolls.size { plan.scrolls[i].travel() } else { 0 }
-    :cycle_frames(i) => if i < plan.cycle_frames.size { plan.cycle_frames[i] } else { 0 }
-  }
-}
-
-spec fn count_in(scene: Scene, plan: Plan, value: Value) -> Int {
-  :rate(i) = value else return 1
-  is_stride = i < scene.layers.size and scene.layers[i].pace is :ground
-  if is_stride { plan.frames / plan.walk_frames * scene.walk.steps } else { plan.frames }
-}
-
 spec fn keeps_to(scene: Scene, plan: Plan, value: Value) -> Bool {
   has_value(scene, value)
     and range_of(scene, value).allows(total_in(plan, value), count_in(scene, plan, value))
 }
 
-spec fn is_provided_for(scene: Scene, plan: Plan, value: Value, changes: [Stretch]) -> Bool {
+spec fn is_provided_for(scene: Scene, plan: Plan, value: Value, changes: [Change]) -> Bool {
   keeps_to(scene, plan, value) or any change in changes {
     change.value == value
       and change.to.numerator == total_in(plan, value)
@@ -34,7 +18,7 @@ spec fn is_provided_for(scene: Scene, plan: Plan, value: Value, changes: [Stretc
 spec fn floor_of(value: Value) -> Fraction {
   match value {
     :walk_frames => Fraction(2)
-    :rate(_) => Fraction(1, 1_000_000)
+    :stride(_) | :speed(_) => Fraction(1, 1_000_000)
     :width(_) | :cycle_frames(_) => Fraction(1)
   }
 }
@@ -70,7 +54,12 @@ proof fn only_the_ranges_matter(scene: Scene, other: Scene, plan: Plan) {
   prove keeps_to(other, plan, :walk_frames)
   prove every i in 0..other.cycles.size { keeps_to(other, plan, :cycle_frames(i)) }
   prove every i in 0..other.layers.size {
-    keeps_to(other, plan, :width(i)) and keeps_to(other, plan, :rate(i))
+    keeps_to(other, plan, :width(i))
+      and keeps_to(
+        other,
+        plan,
+        if other.layers[i].pace is :ground { :stride(i) } else { :speed(i) },
+      )
   }
 }
 
@@ -96,7 +85,7 @@ proof fn stretching_is_enough(
   loose: Scene,
   edited: Scene,
   plan: Plan,
-  changes: [Stretch],
+  changes: [Change],
 ) {
   require is_workable(loose, plan), has_same_parts(scene, loose), takes_in(edited, scene, changes)
   require every value: Value {
