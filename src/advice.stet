@@ -87,7 +87,7 @@ fn advice_text(scene: Scene, change: Change) -> Text {
   proved require stretch.is_allowed(scene, change)
 
   value = change.value
-  percent = report.percent_text(values.range_of(scene, value).wanted, change.to)
+  percent = report.percent_text(scene, change)
   "let {values.owner_of(scene, value)} {value.quantity().in_advice} go to {change.to} ({percent})"
 }
 

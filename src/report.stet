@@ -5,16 +5,7 @@ import ./numbers { Fraction, Whole }
 import ./plan { Plan }
 import ./rules { has_no_loop_between, is_workable }
 import ./scene { Scene }
-
-// `task` is what the animator has to do to her artwork when this quantity bends.
-table Quantity | task: Str?             | unit: Str {
-  width        | "Resize"               | "px"
-  length       | "Retime"               | "frames"
-  stride       | "Redraw the stride of" | "px"
-  speed        | none                   | "px/frame"
-}
-
-type Change { name: Text, quantity: Quantity, wanted: Fraction, actual: Fraction }
+import ./values { Change, Value, has_value, number_in, owner_of, range_of }
 
 // One line for each loop, to choose between them.
 pub fn overview(scene: Scene, plans: [Plan], asked: Lengths) -> Text {
@@ -35,13 +26,15 @@ fn overview_row(scene: Scene, plan: Plan, number: Int) -> List<Text> {
   claim result[1] == "{plan.frames}" and result[3] == "{plan.frames / plan.step_frames(scene.walk)}"
 
   bent = changes(scene, plan)
-  largest = match bent.max_by(change => percent(change.wanted, change.actual).abs()) {
-    some(change) =>
-      "{change.name} {change.quantity.name} {percent_text(change.wanted, change.actual)}"
+  largest = match bent.max_by(change => percent(scene, change).abs()) {
+    some(change) => {
+      word = change.value.quantity().in_report
+      "{owner_of(scene, change.value)} {word} {percent_text(scene, change)}"
+    }
     none => "none"
   }
 
-  tasks = bent.count(change => change.quantity.task is not none)
+  tasks = bent.count(change => change.value.quantity().task is not none)
   steps = plan.steps(scene.walk)
   ["{number}", "{plan.frames}", seconds(scene, plan), "{steps}", "{tasks}", largest]
 }
@@ -83,7 +76,7 @@ fn layer_rows(scene: Scene, plan: Plan) -> List<List<Text>> {
     speed = plan.speed(i)
     remark: Text = match layer.pace {
       :ground => "(one stride per step)"
-      :speed(asked) => if speed.equals(asked.wanted) { "" } else { "(wanted {asked.wanted})" }
+      :speed(range) => if speed.equals(range.wanted) { "" } else { "(wanted {range.wanted})" }
     }
 
     scroll = plan.scrolls[i]
@@ -122,16 +115,22 @@ fn cycle_rows(scene: Scene, plan: Plan) -> List<List<Text>> {
 
 // A sentence for each change that the loop needs to her artwork.
 pub fn artwork_tasks(scene: Scene, plan: Plan) -> List<Text> {
+  proved require is_workable(scene, plan)
   claim every change in changes(scene, plan) {
-    change.quantity is :speed or (change.task_text() is some(sentence) and result.has(sentence))
+    change.value.quantity() is :speed
+      or (task_text(scene, change) is some(sentence) and result.has(sentence))
   }
 
-  changes(scene, plan).filter_map(change => change.task_text())
+  changes(scene, plan).filter_map(change => task_text(scene, change))
 }
 
-fn Change.task_text(self) -> Text? {
-  task = try @quantity.task
-  "{task} {@name} from {@wanted} to {@actual} {@quantity.unit} ({percent_text(@wanted, @actual)})."
+fn task_text(scene: Scene, change: Change) -> Text? {
+  proved require has_value(scene, change.value)
+
+  quantity = change.value.quantity()
+  task = try quantity.task
+  numbers = "from {range_of(scene, change.value).wanted} to {change.to} {quantity.unit}"
+  "{task} {owner_of(scene, change.value)} {numbers} ({percent_text(scene, change)})."
 }
 
 // A sentence for each layer that won't look as fast as it is, nearest first.
@@ -162,70 +161,65 @@ pub fn warning_about(name: Str) -> Text {
 }
 
 // Whether the value is either unchanged or in the list.
-spec fn lists(all: [Change], name: Text, quantity: Quantity, wanted: Whole, actual: Whole) -> Bool {
-  actual == wanted
-    or all.has(Change { name, quantity, wanted: Fraction(wanted), actual: Fraction(actual) })
+spec fn lists(all: [Change], value: Value, wanted: Whole, actual: Whole) -> Bool {
+  actual == wanted or all.has(Change { value, to: Fraction(actual) })
 }
 
 // Every value that differs from what was wanted.
 fn changes(scene: Scene, plan: Plan) -> List<Change> {
+  proved require is_workable(scene, plan)
+  claim every change in result { has_value(scene, change.value) }
+
   // Artwork that has to change is never left out, or the loop wouldn't close as she has drawn it.
-  claim lists(result, "walk", :length, scene.walk.frames.wanted, plan.walk_frames)
+  claim lists(result, :walk_frames, scene.walk.frames.wanted, plan.walk_frames)
   claim every i, layer in scene.layers {
-    lists(result, layer.name, :width, layer.width.wanted, plan.scrolls[i].width)
+    lists(result, :width(i), layer.width.wanted, plan.scrolls[i].width)
   }
 
   claim every i, cycle in scene.cycles {
-    lists(result, cycle.name, :length, cycle.frames.wanted, plan.cycle_frames[i])
+    lists(result, :cycle_frames(i), cycle.frames.wanted, plan.cycle_frames[i])
   }
 
-  claim plan.stride(scene).equals(scene.walk.stride.wanted) or result.has(Change {
-    name: "walk",
-    quantity: :stride,
-    wanted: scene.walk.stride.wanted,
-    actual: plan.stride(scene),
-  })
+  claim if scene.ground() returns ground and plan.stride(scene) returns stride {
+    stride.equals(scene.walk.stride.wanted)
+      or result.has(Change { value: :stride(ground), to: stride })
+  }
 
-  walk = scene.walk
-  var all: List<Change> = [
-    Change.whole("walk", :length, walk.frames.wanted, plan.walk_frames),
-    Change {
-      name: "walk",
-      quantity: :stride,
-      wanted: walk.stride.wanted,
-      actual: plan.stride(scene),
-    },
-  ]
-
-  for i, layer in scene.layers {
-    name = layer.name
-    all.push(Change.whole(name, :width, layer.width.wanted, plan.scrolls[i].width))
-    if layer.pace is :speed(speed) {
-      all.push(Change { name, quantity: :speed, wanted: speed.wanted, actual: plan.speed(i) })
+  var found = List<Change>()
+  all = values.of(scene)
+  for at, value in all {
+    invariant every done in all[..at] {
+      range_of(scene, done).wanted
+          .is_exactly(values.total_in(plan, done), values.count_in(scene, plan, done))
+        or any change in found { change.is_for(scene, plan, done) }
     }
+
+    to = number_in(scene, plan, value)
+    if not to.equals(range_of(scene, value).wanted) { found.push(Change { value, to }) }
   }
 
-  for i, cycle in scene.cycles {
-    all.push(Change.whole(cycle.name, :length, cycle.frames.wanted, plan.cycle_frames[i]))
+  prove every value: Value {
+    if has_value(scene, value) { all.has(value) }
   }
 
-  all.filter(change => not change.actual.equals(change.wanted))
+  found
 }
 
-fn Change.whole(name: Str, quantity: Quantity, wanted: Whole, actual: Whole) -> Change {
-  Change { name, quantity, wanted: Fraction(wanted), actual: Fraction(actual) }
+// How far the change is from what was wanted. A value of 0 is always locked, so this never divides
+// by it.
+fn percent(scene: Scene, change: Change) -> F64 {
+  proved require has_value(scene, change.value)
+
+  (change.to.to_float() / range_of(scene, change.value).wanted.to_float() - 1.0) * 100.0
 }
 
-// A value of 0 is always locked, so this never divides by it.
-fn percent(wanted: Fraction, actual: Fraction) -> F64 {
-  (actual.to_float() / wanted.to_float() - 1.0) * 100.0
-}
+pub fn percent_text(scene: Scene, change: Change) -> Text {
+  proved require has_value(scene, change.value)
 
-pub fn percent_text(wanted: Fraction, actual: Fraction) -> Text {
-  size = percent(wanted, actual).abs().to_fixed(2).without_trailing_zeros()
+  size = percent(scene, change).abs().to_fixed(2).without_trailing_zeros()
   if size == "0" {
     "under 0.01%"
-  } else if actual.is_below(wanted) {
+  } else if change.to.is_below(range_of(scene, change.value).wanted) {
     "-{size}%"
   } else {
     "+{size}%"

@@ -16,11 +16,13 @@ pub type Value =
 // A number that a value has to take for some loop.
 pub data Change { value: Value, to: Fraction }
 
-pub table Quantity | in_advice: Str {
-  frames           | "frames"
-  stride           | "stride"
-  width            | "width"
-  speed            | "speed"
+// The report and the advice each have their own word for a count of frames. `task` is what the
+// animator has to do to her artwork when the quantity changes.
+pub table Quantity | in_report: Str | in_advice: Str | task: Str?             | unit: Str {
+  frames           | "length"       | "frames"       | "Retime"               | "frames"
+  stride           | "stride"       | "stride"       | "Redraw the stride of" | "px"
+  width            | "width"        | "width"        | "Resize"               | "px"
+  speed            | "speed"        | "speed"        | none                   | "px/frame"
 }
 
 pub spec fn has_value(scene: Scene, value: Value) -> Bool {
@@ -72,6 +74,9 @@ pub fn Value.quantity(self) -> Quantity {
 
 // The name of the walk, the layer or the cycle that the value belongs to.
 pub fn owner_of(scene: Scene, value: Value) -> Str {
+  proved require has_value(scene, value)
+  claim never panics
+
   match value {
     :walk_frames | :stride(_) => "walk"
     :width(i) | :speed(i) => scene.layers[i].name
@@ -121,5 +126,43 @@ pub spec fn count_in(scene: Scene, plan: Plan, value: Value) -> Int {
     :stride(_) => plan.frames / plan.walk_frames * scene.walk.steps
     :speed(_) => plan.frames
     :walk_frames | :width(_) | :cycle_frames(_) => 1
+  }
+}
+
+// Whether this change gives the value the number that the loop does.
+pub spec fn Change.is_for(self, scene: Scene, plan: Plan, value: Value) -> Bool {
+  @value == value
+    and @to.numerator == total_in(plan, value)
+    and @to.denominator == count_in(scene, plan, value)
+}
+
+spec fn is_told_as(
+  scene: Scene,
+  value: Value,
+  owner: Str,
+  quantity: Quantity,
+  wanted: Fraction,
+) -> Bool {
+  has_value(scene, value)
+    and owner_of(scene, value) == owner
+    and value.quantity() == quantity
+    and range_of(scene, value).wanted == wanted
+}
+
+// A sentence about her artwork has the right name and task, and the number that she wrote.
+pub proof fn artwork_is_told_as_written(scene: Scene) {
+  claim is_told_as(scene, :walk_frames, "walk", :frames, Fraction(scene.walk.frames.wanted))
+  claim every i, layer in scene.layers {
+    if layer.pace is :ground {
+      is_told_as(scene, :stride(i), "walk", :stride, scene.walk.stride.wanted)
+    }
+  }
+
+  claim every i, layer in scene.layers {
+    is_told_as(scene, :width(i), layer.name, :width, Fraction(layer.width.wanted))
+  }
+
+  claim every i, cycle in scene.cycles {
+    is_told_as(scene, :cycle_frames(i), cycle.name, :frames, Fraction(cycle.frames.wanted))
   }
 }

@@ -7,11 +7,7 @@ spec fn keeps_to(scene: Scene, plan: Plan, value: Value) -> Bool {
 }
 
 spec fn is_provided_for(scene: Scene, plan: Plan, value: Value, changes: [Change]) -> Bool {
-  keeps_to(scene, plan, value) or any change in changes {
-    change.value == value
-      and change.to.numerator == total_in(plan, value)
-      and change.to.denominator == count_in(scene, plan, value)
-  }
+  keeps_to(scene, plan, value) or any change in changes { change.is_for(scene, plan, value) }
 }
 
 // The least number that a value can have in any loop, unless it's still.
