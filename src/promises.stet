@@ -130,6 +130,9 @@ pub proof fn an_unwarned_layer_looks_right(scene: Scene, plan: Plan, i: Size) {
   spec scroll = plan.scrolls[i]
   claim warnings(scene, plan).has(warning_about(scene.layers[i].name))
     or 0 < 2 * shift.numerator < scroll.width * shift.denominator
+
+  // The warnings are picked from a list of every layer's position, which has this one.
+  prove range_list(0, scene.layers.size)[i] == i
 }
 
 // When she runs the search again, the limit that she was told finds a loop, and no lower one does.

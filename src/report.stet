@@ -141,12 +141,6 @@ pub fn warnings(scene: Scene, plan: Plan) -> List<Text> {
       .filter(i => 2 * plan.scrolls[i].travel() >= plan.scrolls[i].width * plan.frames)
       .map(i => warning_about(scene.layers[i].name))
 
-  claim every i, layer in scene.layers {
-    if 2 * plan.scrolls[i].travel() >= plan.scrolls[i].width * plan.frames {
-      result.has(warning_about(layer.name))
-    }
-  }
-
   var found = List<Text>()
   for i, layer in scene.layers {
     half_width = Fraction(plan.scrolls[i].width, 2)
