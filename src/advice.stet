@@ -112,7 +112,7 @@ fn cheapest_plan(scene: Scene, loose: Scene, asked: Lengths) -> Plan? {
 
   Proposal { frames, walk_frames, cycle_frames, layers } = take try best
   scrolls = layers.finish()
-  courses = solver.courses_of(loose, frames, frames / walk_frames * scene.walk.steps)
+  courses = solver.courses_of(loose, frames, scene.walk.steps_in(frames, walk_frames))
   if not solver.are_followed_by(courses, scrolls) { panic("every band is within the loose ranges") }
   Plan { frames, walk_frames, scrolls, cycle_frames }
 }
@@ -143,7 +143,7 @@ fn proposal_for(
   claim if result is some(found) { found.fits(loose) and found.frames == frames }
 
   (cycle_frames, cycles_cost) = try cheapest_cycles(scene.cycles, loose.cycles, frames)
-  steps = frames / walk_frames * scene.walk.steps
+  steps = scene.walk.steps_in(frames, walk_frames)
   request = Request {
     written: solver.courses_of(scene, frames, steps),
     loose: solver.courses_of(loose, frames, steps),

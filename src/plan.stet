@@ -11,7 +11,7 @@ pub data Plan {
   cycle_frames: List<Whole>,
 }
 
-pub fn Plan.steps(self, walk: Walk) -> Int { @frames / @walk_frames * walk.steps }
+pub fn Plan.steps(self, walk: Walk) -> Int { walk.steps_in(@frames, @walk_frames) }
 
 // How long one step takes.
 pub spec fn Plan.step_frames(self, walk: Walk) -> Int { @walk_frames / walk.steps }

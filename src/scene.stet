@@ -8,6 +8,11 @@ pub data Scene { fps: Fraction, walk: Walk, layers: List<Layer>, cycles: List<Cy
 // One cycle of the walk has this many frames and steps, and each step covers one stride.
 pub data Walk { frames: WholeLeeway, steps: Whole, stride: Leeway } where frames.low >= 2
 
+// The steps in a loop of `frames`, when each cycle of the walk takes `walk_frames`.
+pub fn Walk.steps_in(self, frames: Whole, walk_frames: Whole) -> Int {
+  frames / walk_frames * @steps
+}
+
 // Artwork that scrolls past, and repeats every `width` pixels.
 pub data Layer { name: Text, width: WholeLeeway, pace: Pace }
 

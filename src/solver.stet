@@ -131,7 +131,7 @@ fn plan_for(scene: Scene, frames: Whole) -> Plan? {
 
   // Redrawing the walk costs her most, so any fit that keeps the stride beats all that don't.
   if not scene.walk.stride.low.equals(scene.walk.stride.high) {
-    keeping = courses_keeping_stride(scene, frames, steps)
+    keeping = courses_of(scene, frames, steps, locks_stride: true)
     if slowest_scrolls(keeping) is some(floors) {
       return Plan { ..slowest, scrolls: closest_scrolls(keeping, floors) }
     }
@@ -158,7 +158,7 @@ fn slowest_plan(scene: Scene, frames: Whole) -> Plan? {
     }
 
     if walk_frames % scene.walk.steps != 0 { continue }
-    steps = frames / walk_frames * scene.walk.steps
+    steps = scene.walk.steps_in(frames, walk_frames)
     cycle_frames = try fit_cycles(scene.cycles, frames)
     courses = courses_of(scene, frames, steps)
 
@@ -190,25 +190,22 @@ fn fit_cycles(cycles: [Cycle], frames: Whole) -> List<Whole>? {
   lengths
 }
 
-pub fn courses_of(scene: Scene, frames: Whole, steps: Whole) -> List<Course> {
-  claim every scrolls: List<Scroll> {
-    follows(result, scrolls)
-      == (layers_fit(scene, scrolls, frames, steps) and farther_is_slower(scrolls))
-  }
-
-  scene.layers.map(layer => course_of(layer, scene.walk, frames, steps))
-}
-
-// The same, with the stride locked at what she wanted.
-fn courses_keeping_stride(scene: Scene, frames: Whole, steps: Whole) -> List<Course> {
+// With `locks_stride`, the stride has to be just what she wanted.
+pub fn courses_of(
+  scene: Scene,
+  frames: Whole,
+  steps: Whole,
+  locks_stride: Bool = false,
+) -> List<Course> {
   claim every scrolls: List<Scroll> {
     follows(result, scrolls)
       == (layers_fit(scene, scrolls, frames, steps)
         and farther_is_slower(scrolls)
-        and keeps_stride(scene, scrolls, steps))
+        and (not locks_stride or keeps_stride(scene, scrolls, steps)))
   }
 
-  walk = Walk { ..scene.walk, stride: Leeway.locked(scene.walk.stride.wanted) }
+  var walk = scene.walk
+  if locks_stride { walk.stride = Leeway.locked(walk.stride.wanted) }
   scene.layers.map(layer => course_of(layer, walk, frames, steps))
 }
 
