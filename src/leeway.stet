@@ -31,14 +31,13 @@ pub spec fn Leeway.allows(self, total: Int, count: Int) -> Bool {
 
 pub spec fn WholeLeeway.allows(self, value: Int) -> Bool { @low <= value <= @high }
 
-pub spec fn Leeway.is_locked(self) -> Bool { @low == @wanted and @high == @wanted }
+// A value is locked if its range holds just one number, even if it's written like "2 ~ 0".
+pub spec fn Leeway.is_locked(self) -> Bool { @low.is_exactly(@high.numerator, @high.denominator) }
 
 pub spec fn WholeLeeway.is_locked(self) -> Bool { @low == @high }
 
-// A range may be written with a ~, as in "2 ~ 0", and still hold just one number.
-pub spec fn Leeway.holds_one_number(self) -> Bool {
-  @low.is_exactly(@high.numerator, @high.denominator)
-}
+// This is how a value with no ~ is locked.
+spec fn Leeway.ends_at_wanted(self) -> Bool { @low == @wanted and @high == @wanted }
 
 pub spec fn Leeway.covers(self, other: Leeway) -> Bool {
   @allows(other.low.numerator, other.low.denominator)
@@ -71,12 +70,24 @@ spec fn is_sum(total: Fraction, a: Fraction, b: Fraction) -> Bool {
 spec fn Leeway.bends_as_written(self, text: Str) -> Bool {
   match text.cut('~') {
     (_, some(bend)) => are_written_ends(@low, @high, @wanted, bend.trim())
-    (_, none) => @is_locked()
+    (_, none) => @ends_at_wanted()
   }
 }
 
 pub fn Leeway.locked(value: Fraction) -> Leeway {
   Leeway { low: value, wanted: value, high: value }
+}
+
+pub fn Leeway.can_bend(self) -> Bool {
+  claim result == not @is_locked()
+
+  not @low.equals(@high)
+}
+
+pub fn WholeLeeway.can_bend(self) -> Bool {
+  claim result == not @is_locked()
+
+  @low < @high
 }
 
 pub fn Leeway.has(self, number: Fraction) -> Bool {
@@ -114,7 +125,7 @@ pub fn WholeLeeway.divisors_of(self, total: Whole) -> List<Whole> {
 }
 
 pub fn read(text: Str) -> Leeway {
-  claim if succeeds and not text.has('~') { result.is_locked() }
+  claim if succeeds and not text.has('~') { result.is_locked() and result.ends_at_wanted() }
   claim if succeeds {
     numbers.read_fraction(text.cut('~').0) == result.wanted and result.bends_as_written(text)
   }

@@ -11,6 +11,12 @@ test "a value is locked unless it says how far it bends" {
   expect ends("120 ~ 100..120") == "100, 120, 120"
 }
 
+test "a range that holds one number can't bend, however it's written" {
+  expect not read(each("2", "2 ~ 0", "2 ~ 0%", "2 ~ 4/2..2")).can_bend()
+  expect not read_whole(each("10", "10 ~ 5%")).can_bend()
+  expect read("2 ~ 0.000001").can_bend() and read_whole("10 ~ 10..11").can_bend()
+}
+
 test "a whole value never bends further than was written" {
   expect read_whole("24 ~ 10%") == WholeLeeway { low: 22, wanted: 24, high: 26 }
   expect read_whole("24 ~ 0.9") == WholeLeeway { low: 24, wanted: 24, high: 24 }

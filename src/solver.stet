@@ -130,7 +130,7 @@ fn plan_for(scene: Scene, frames: Whole) -> Plan? {
   }
 
   // Redrawing the walk costs her most, so any fit that keeps the stride beats all that don't.
-  if not scene.walk.stride.low.equals(scene.walk.stride.high) {
+  if scene.walk.stride.can_bend() {
     keeping = courses_of(scene, frames, steps, locks_stride: true)
     if slowest_scrolls(keeping) is some(floors) {
       return Plan { ..slowest, scrolls: closest_scrolls(keeping, floors) }

@@ -38,13 +38,13 @@ pub spec fn bends_only_unlocked(edited: Scene, scene: Scene) -> Bool {
 }
 
 spec fn may_become(range: Leeway, edited: Leeway) -> Bool {
-  if range.holds_one_number() { range.covers(edited) } else { not edited.low.is_zero() }
+  if range.is_locked() { range.covers(edited) } else { not edited.low.is_zero() }
 }
 
 // Whether the change is one that she may be advised to make.
 pub spec fn is_allowed(scene: Scene, change: Change) -> Bool {
   has_value(scene, change.value)
-    and not range_of(scene, change.value).holds_one_number()
+    and not range_of(scene, change.value).is_locked()
     and 0 < change.to.numerator <= 1_000_000 * change.to.denominator
 }
 
@@ -104,12 +104,12 @@ fn loosened_layer(layer: Layer) -> Layer {
 }
 
 fn loosened_whole(range: WholeLeeway, least: Whole = 1) -> WholeLeeway {
-  if range.low == range.high { return range }
+  if not range.can_bend() { return range }
   WholeLeeway { low: least, wanted: range.wanted, high: max_number }
 }
 
 fn loosened_rate(range: Leeway) -> Leeway {
-  if range.low.equals(range.high) { return range }
+  if not range.can_bend() { return range }
 
   // Nothing that moves can be slower than one pixel in the longest loop.
   crawl = Fraction(1, max_number)

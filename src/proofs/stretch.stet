@@ -20,7 +20,7 @@ spec fn floor_of(value: Value) -> Fraction {
 }
 
 spec fn is_loosest(range: Leeway, loose: Leeway, floor: Fraction) -> Bool {
-  if range.holds_one_number() {
+  if range.is_locked() {
     loose == range
   } else {
     not floor.is_below(loose.low)
@@ -69,8 +69,7 @@ proof fn a_number_outside_is_allowed(scene: Scene, plan: Plan, value: Value) {
 
   spec total = total_in(plan, value)
   spec count = count_in(scene, plan, value)
-  claim keeps_to(scene, plan, value)
-    or (total > 0 and not range_of(scene, value).holds_one_number())
+  claim keeps_to(scene, plan, value) or (total > 0 and not range_of(scene, value).is_locked())
   claim total <= 1_000_000 * count
 
   no_range_passes_a_million(range_of(loosened(scene), value), total, count)
