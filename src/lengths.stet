@@ -17,6 +17,7 @@ const one_second = 1_000_000  // In the units of Seconds.
 
 pub spec fn Lengths.has(self, frames: Int) -> Bool { @shortest <= frames <= @longest }
 
+// `with_noun` would write "1,000 frames", and --length can't take a number that has commas.
 pub Lengths is Shown {
   fn text(self) -> Text {
     if @shortest < @longest { return "{@shortest} to {@longest} frames" }

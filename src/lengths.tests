@@ -53,3 +53,9 @@ test "a length that isn't frames, seconds or a range of one of them is refused" 
     expect ends(text) fails :bad_form
   }
 }
+
+test "lengths are shown without commas, so that they can be typed back in" {
+  expect "{Lengths { shortest: 1, longest: 1 }}" == "1 frame"
+  expect "{Lengths { shortest: 1_000, longest: 1_000 }}" == "1000 frames"
+  expect "{Lengths { shortest: 1_000, longest: 1_300 }}" == "1000 to 1300 frames"
+}
