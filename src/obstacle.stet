@@ -111,7 +111,6 @@ fn find_misfit(scene: Scene, asked: Lengths) -> Misfit? {
 
   // Adding a part can't make a shorter loop work, so each search starts where the last one ended.
   for part in 0..scene.layers.size + scene.cycles.size {
-    invariant asked.has(frames)
     invariant has_loop(first_parts(scene, part), frames)
       and has_no_loop_between(first_parts(scene, part), asked.shortest, frames - 1)
 

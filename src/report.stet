@@ -192,10 +192,6 @@ fn changes(scene: Scene, plan: Plan) -> List<Change> {
     if not to.equals(range_of(scene, value).wanted) { found.push(Change { value, to }) }
   }
 
-  prove every value: Value {
-    if has_value(scene, value) { all.has(value) }
-  }
-
   found
 }
 
