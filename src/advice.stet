@@ -2,6 +2,7 @@
 //
 // Here and in lineup.stet, `asked` is those lengths, `written` has her ranges as she wrote them,
 // and `loose` has them stretched as far as they go.
+import ./contender { Contender }
 import ./cost { Cost }
 import ./lengths { Lengths }
 import ./lineup { Request }
@@ -11,7 +12,6 @@ import ./plan { Plan }
 import ./report
 import ./rules { cycles_fit, has_loop, has_no_loop_between, is_workable, walk_fits }
 import ./scene { Cycle, Scene, Walk }
-import ./contender { Contender }
 import ./solver
 import ./stretch
 import ./values { Change }
